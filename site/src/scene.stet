@@ -18,6 +18,16 @@ pub data Line {
   ache: Ache? = none,
 }
 
+pub fn Line.recalls(self, night: Night, deed: Deed) -> Line {
+  Line { ..self, memory: Memory { night, deed } }
+}
+
+pub fn Line.does(self, deeds: [Deed]) -> Line { Line { ..self, deeds } }
+
+pub fn Line.hurts(self, person: Person, thought: Str) -> Line {
+  Line { ..self, ache: Ache { person, thought } }
+}
+
 pub type Keepsake = scarf | tree | cup | candle
 
 // The way that a keepsake goes in your order: up to the moon, or down to the tower.
@@ -30,6 +40,8 @@ pub data Scene {
   // A scene that has no night of its own can be played on any.
   night: Night?,
   beat: Beat,
+  // The words by which you choose it. Scenes that share a prompt differ in what she answers.
+  prompt: Text = "",
   lines: List<Line>,
   crossing: Crossing? = none,
 }

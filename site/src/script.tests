@@ -1,0 +1,27 @@
+test "no two scenes share a name" {
+  expect Set.of(scenes.map(scene => scene.name)).size == scenes.size
+}
+
+test "the two take turns to speak" {
+  for scene in scenes {
+    for at in 1..scene.lines.size {
+      expect scene.lines[at].speaker != scene.lines[at - 1].speaker
+    }
+  }
+}
+
+test "when she names a night, that's the night that the rules hold you to" {
+  spoken_of = ["first", "second", "third", "fourth", "fifth", "sixth", "last"]
+  for line in scenes.flat_map(scene => scene.lines).filter(it => it.speaker == :her) {
+    named = spoken_of.find_where(word => line.words.contains("your {word} night"))
+    expect named.map(index => index + 1) == line.memory?.night
+  }
+}
+
+test "every answer but her first is a memory, as is every confession but your first" {
+  for scene in scenes {
+    is_binding =
+      (scene.beat == :ask and scene.night != 7) or (scene.beat == :confess and scene.night != 1)
+    expect scene.lines.count(line => line.memory is not none) == if is_binding { 1 } else { 0 }
+  }
+}

@@ -1,0 +1,47 @@
+// The notation that the script is written in. She hears each scene from its last line to its
+// first, so read a new scene both ways before you add it.
+import ../nights { Night }
+import ../scene { Ache, Crossing, Keepsake, Line, Memory, Scene, Way }
+
+pub fn you(words: Str) -> Line { Line { speaker: :you, words } }
+
+pub fn eve(words: Str) -> Line { Line { speaker: :her, words } }
+
+pub fn arrival(night: Night, lines: [Line]) -> Scene {
+  Scene { name: "{night} arrival", night, beat: :arrive, lines }
+}
+
+pub fn parting(night: Night, lines: [Line]) -> Scene {
+  Scene { name: "{night} parting", night, beat: :part, lines }
+}
+
+// There's a scene for each answer, and she gives the first that conflicts with nothing.
+pub fn question(
+  night: Night,
+  name: Str,
+  asked: Line,
+  answers: [Line],
+  rest: [Line],
+) -> List<Scene> {
+  List.filled_by(answers.size, index => Scene {
+    name: "{night} ask {name} {index + 1}",
+    night,
+    beat: :ask,
+    prompt: asked.words,
+    lines: [asked, answers[index]] + rest,
+  })
+}
+
+// A gift that weighs nothing, and so never has to come back.
+pub fn gesture(night: Night, name: Str, prompt: Str, lines: [Line]) -> Scene {
+  Scene { name: "{night} give {name}", night, beat: :give, prompt, lines }
+}
+
+pub fn handover(keepsake: Keepsake, way: Way, prompt: Str, lines: [Line]) -> Scene {
+  crossing = Crossing { keepsake, way }
+  Scene { name: "{keepsake.name} {way.name}", night: none, beat: :give, prompt, lines, crossing }
+}
+
+pub fn confession(night: Night, name: Str, lines: [Line]) -> Scene {
+  Scene { name: "{night} confess {name}", night, beat: :confess, prompt: lines[0].words, lines }
+}
