@@ -1,3 +1,6 @@
+import ./deeds { Deed }
+import ./planner { memories_in, plan_from }
+
 test "no two scenes share a name" {
   expect Set.of(scenes.map(scene => scene.name)).size == scenes.size
 }
@@ -25,3 +28,14 @@ test "every answer but her first is a memory, as is every confession but your fi
     expect scene.lines.count(line => line.memory is not none) == if is_binding { 1 } else { 0 }
   }
 }
+
+test "every deed is remembered somewhere, and some scene makes each memory true" {
+  memories = memories_in(scenes)
+  for deed in Deed.all { expect memories.any(memory => memory.deed == deed) }
+  for line in scenes.flat_map(scene => scene.lines) {
+    memory = line.memory else continue
+    expect scenes.any(it => it.fits(memory.step()) and it.shows(line.speaker.other(), memory.deed))
+  }
+}
+
+test "the script has a whole story in it" { expect plan_from(scenes, []) is not none }
