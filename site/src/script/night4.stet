@@ -25,11 +25,7 @@ const questions: List<Scene> = [
     4,
     "worst",
     you("What’s the worst that’s still to come?"),
-    [
-      eve("On your fifth night, you told me how it ends for me.").recalls(5, :tell_ending),
-      eve("On your sixth night, you were frightened, and I was too young to help.")
-        .recalls(6, :show_fear),
-    ],
+    [eve("On your fifth night, you told me how it ends for me.").recalls(5, :tell_ending)],
     [
       you("We could just not talk about it.")
         .hurts(:her, "You glance down at the churchyard. So that’s mine."),
