@@ -1,0 +1,45 @@
+// What each friend owes the other, and where the keepsakes are.
+import ./nights { Night, Person, Step, night_of }
+import ./reading { reading }
+import ./scene { Keepsake, Line, Memory, Scene }
+
+// `debtor` has to make this memory true, since the other spoke of it on the night `said_on`.
+pub data Obligation { debtor: Person, said_on: Night, key memory: Memory }
+
+// These are in the order that they fall due. A memory that's repeated binds from its first telling.
+pub fn obligations_of(story: [Scene], debtor: Person) -> List<Obligation> {
+  var found = List<Obligation>()
+  for spoken in reading(story, debtor) {
+    memory = spoken.line.memory else continue
+    if spoken.line.speaker == debtor or found.any(it => it.memory == memory) { continue }
+    found.push(Obligation { debtor, said_on: night_of(spoken.step), memory })
+  }
+
+  found.sorted_by(it => if debtor == :you { it.memory.step() } else { -it.memory.step() })
+}
+
+// The obligations that the speaker meets by saying this line at this step.
+pub fn kept_by(story: [Scene], step: Step, line: Line) -> List<Obligation> {
+  if line.deeds.is_empty() { return [] }
+  obligations_of(story, line.speaker)
+    .filter(it => it.memory.step() == step and line.deeds.has(it.memory.deed))
+}
+
+// A keepsake's stay on the moon. It has no `down_on` while it's still there.
+pub data Loan { key keepsake: Keepsake, up_on: Night, down_on: Night? }
+
+pub fn loans_in(story: [Scene]) -> List<Loan> {
+  var found = List<Loan>()
+  for step, scene in story {
+    crossing = scene.crossing else continue
+    if crossing.way == :down { continue }
+    down_at = story.find_where(other => other.carries(crossing.keepsake, :down))
+    found.push(Loan {
+      keepsake: crossing.keepsake,
+      up_on: night_of(step),
+      down_on: down_at.map(at => night_of(at)),
+    })
+  }
+
+  found
+}

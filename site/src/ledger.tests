@@ -1,0 +1,29 @@
+import ./players { playing }
+
+fn summary(story: [Scene], debtor: Person) -> List<Text> {
+  obligations_of(story, debtor).map(it => "{it.said_on}>{it.memory.night} {it.memory.deed.name}")
+}
+
+test "her memories bind you and yours bind her, in the order that they fall due" {
+  friendship = playing([
+    "1 ask friends 1", "2 ask quarrel 1", "2 confess smile", "3 ask lose 1", "3 confess blame",
+  ])
+  expect summary(friendship.told(), :you) == ["2>3 blame", "1>5 lie", "3>7 bring_nothing"]
+  expect summary(friendship.told(), :her) == ["3>2 promise_time", "2>1 smile"]
+}
+
+test "a memory that's told twice is owed once, from when the debtor first heard it" {
+  story = playing([
+    "4 ask begin 1", "4 confess secret", "5 ask glad 1", "6 ask think 1", "7 confess name",
+  ]).plan
+  expect summary(story, :you).filter(it => it.contains("take_back")) == ["4>7 take_back"]
+  expect summary(story, :her).filter(it => it.contains("name_herself")) == ["7>1 name_herself"]
+}
+
+test "a loan is open until its keepsake comes down" {
+  expect loans_in([]) == []
+  expect loans_in(playing(["cup up", "scarf up", "cup down"]).told()) == [
+    Loan { keepsake: :cup, up_on: 1, down_on: 3 },
+    Loan { keepsake: :scarf, up_on: 2, down_on: none },
+  ]
+}
