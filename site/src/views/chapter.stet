@@ -1,0 +1,50 @@
+// One night, from its title to the choice or the parting that it has reached.
+import ../game
+import ../nights { Night, night_of }
+import ../reading { passages, reading_of_night }
+import ../script/narration
+import ../wording { counted_by }
+import ./choices { Choices }
+import ./transcript { Exchange }
+
+pub view Chapter() {
+  live heard = passages(reading_of_night(game.friendship.told(), game.reader, game.night))
+
+  <article>
+    <header>
+      <p class="eyebrow">
+        "{counted_by(game.reader, game.night)} night · {counted_by(game.reader.other(), game.night)}"
+      </p>
+      <h1 id="title" tabindex="-1">{narration.title(game.reader, game.night)}</h1>
+    </header>
+    <p class="narration">{narration.opening(game.reader, game.night)}</p>
+    for passage in @heard { <Exchange passage={passage}/> }
+    if game.friendship.next_step() is some(step) and night_of(step) == game.night {
+      <Choices key={step} step={step}/>
+    } else {
+      <Parting/>
+    }
+  </article>
+}
+
+view Parting() {
+  <footer>
+    <p class="narration">{narration.closing(game.reader, game.night)}</p>
+    if Night.of(game.night + 1) is some(next) {
+      <button
+        class="onward"
+        on.click={
+          game.turn_to(next)
+          go_to_title()
+        }
+      >
+        "Wait ten years"
+      </button>
+    }
+  </footer>
+}
+
+pub fn go_to_title() {
+  Window.focus("title")
+  Window.scroll("html", 0, 0)
+}

@@ -1,0 +1,22 @@
+.choices { display: grid; gap: .55rem; padding-top: 1.3rem; border-top: 1px solid var(--rule); animation: appear .7s .9s backwards }
+h2 { margin: 0 0 .2rem; color: var(--yours); font: italic 1.3rem var(--font-story) }
+
+.choice {
+  display: grid;
+  gap: .1rem;
+  justify-content: start;
+  padding: .7rem 1rem;
+  border: 1px solid color-mix(in srgb, var(--yours) 40%, transparent);
+  border-radius: .6rem;
+  background: color-mix(in srgb, var(--yours) 6%, transparent);
+  text-align: start;
+  white-space: normal;
+  cursor: pointer;
+  transition: background .15s, border-color .15s;
+}
+.choice:hover:enabled { border-color: var(--yours); background: color-mix(in srgb, var(--yours) 15%, transparent) }
+.prompt { font: 1.15rem/1.35 var(--font-story) }
+small { color: var(--soft); font: .78rem/1.4 var(--font-sans) }
+
+.choice:disabled { padding-block: .4rem; border-color: var(--rule); background: none; color: var(--soft); opacity: 1; cursor: not-allowed }
+.choice:disabled .prompt { font-size: 1rem; text-decoration: line-through 1px }

@@ -1,0 +1,57 @@
+// The things that you could ask, give or confess next.
+import ../game
+import ../nights { Beat, Step, beat_of }
+import ../offers { Offer, offers_for }
+import ../planner { memories_in }
+import ../scene { Scene }
+import ../wording { counted_by }
+
+pub view Choices(step: Step) {
+  live offers = offers_for(game.friendship)
+
+  <section class="choices" aria-labelledby="choose">
+    <h2 id="choose">"What do you {beat_of(step).name}?"</h2>
+    for offer in @offers key offer.scene.prompt {
+      <button
+        class="plain choice"
+        disabled={offer.obstacle is not none}
+        on.click={
+          // A double click's second half would land on whatever choice came next.
+          if event.click_count <= 1 { pick(step, offer.scene) }
+        }
+      >
+        <span class="prompt">{offer.scene.prompt}</span>
+        if note_on(offer) is some(note) { <small>{note}</small> }
+      </button>
+    }
+  </section>
+}
+
+fn pick(step: Step, scene: Scene) {
+  game.play(scene)
+  Window.focus("step-{step}")
+  Window.scroll_to("step-{step}")
+}
+
+fn note_on(offer: Offer) -> Text? {
+  match offer.obstacle {
+    some(:promise(deed)) => "She remembers otherwise: {deed.task}."
+    some(:keepsakes) => "The keepsakes couldn’t all be home in time."
+    none => consequence_of(offer.scene)
+  }
+}
+
+// A question has no warning, since you can't know what she'll remember until she says it.
+fn consequence_of(scene: Scene) -> Text? {
+  match scene.beat {
+    :give => match scene.crossing?.way {
+      some(:up) => "You’ll have to take it back on a later night."
+      some(:down) => "For her, this is the night that you give it."
+      none => "It weighs nothing, so it needn’t come back."
+    }
+    :confess => memories_in([scene]).first().map(memory => {
+      "She’ll have to, on {counted_by(:you, memory.night)} night: {memory.deed.task}."
+    })
+    else => none
+  }
+}
