@@ -19,7 +19,9 @@ body { background: var(--paper); color: var(--ink); transition: background 1.2s 
 .by-you { --voice: var(--yours) }
 .by-her { --voice: var(--hers) }
 
-.book { font: 1rem/1.5 var(--font-story) }
+.book { display: grid; grid-template-columns: minmax(0, 1fr) minmax(0, 1fr); min-height: 100dvh; background: none; color: var(--ink); font: 1rem/1.5 var(--font-story) }
+.book > aside { position: sticky; top: 0; display: flex; flex-direction: column; height: 100dvh; overflow-y: auto; border-right: 1px solid var(--rule) }
+.sky { flex: 1 0 15rem }
 .book > main { display: flex; flex-direction: column; width: 100%; max-width: 44rem; margin-inline: auto; padding: 1.4rem clamp(1rem, 4vw, 3rem) 3rem }
 
 .eyebrow { margin: 0; color: var(--soft); font: 600 .72rem/1.4 var(--font-sans); letter-spacing: .14em; text-transform: uppercase }
@@ -28,6 +30,13 @@ body { background: var(--paper); color: var(--ink); transition: background 1.2s 
 .onward:hover { filter: brightness(1.12) }
 
 @keyframes appear { from { opacity: 0; translate: 0 .3rem } }
+
+/* On a narrow screen the story goes under the picture. */
+@media (max-width: 860px) {
+  .book { display: flex; flex-direction: column }
+  .book > aside { display: contents }
+  .sky { flex: 0 0 min(72vw, 45dvh) }
+}
 
 @media (prefers-reduced-motion: reduce) {
   *, ::before, ::after { animation: none !important; transition: none !important }

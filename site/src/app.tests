@@ -23,3 +23,18 @@ test "a night is a question, a gift and a confession" {
   tab.click("Wait ten years")
   expect tab.texts(css("h1")) == ["The rain"]
 }
+
+test "the picture shows their ages, and what has gone up to the moon" {
+  tab = begin()
+  pick(tab, "Will I see you again?")
+  expect tab.count(css(".moon .keepsake")) == 0
+  pick(tab, "Lend her your broken cup")
+  expect tab.attribute(css(".moon .keepsake"), "data-keepsake") == "cup up"
+  pick(tab, "I’m frightened of heights.")
+  tab.click("Wait ten years")
+  expect tab.attribute(css(".sky svg"), "aria-label")
+    == "You, aged 30, on the tower, and Eve, aged 70, on her moon"
+  pick(tab, "Do we ever quarrel?")
+  pick(tab, "Take back your cup, unbroken")
+  expect tab.count(css(".moon .keepsake")) == 0
+}

@@ -1,5 +1,5 @@
 // What each friend owes the other, and where the keepsakes are.
-import ./nights { Night, Person, Step, night_of }
+import ./nights { Night, Person, Step, night_count, night_of }
 import ./reading { reading }
 import ./scene { Keepsake, Line, Memory, Scene }
 
@@ -42,4 +42,10 @@ pub fn loans_in(story: [Scene]) -> List<Loan> {
   }
 
   found
+}
+
+// The keepsakes that the moon carries away from this night, as the reader lives it.
+pub fn aloft_after(story: [Scene], reader: Person, night: Night) -> List<Loan> {
+  gap_follows = if reader == :you { night } else { night - 1 }
+  loans_in(story).filter(loan => loan.up_on <= gap_follows < (loan.down_on else night_count + 1))
 }

@@ -20,7 +20,7 @@ pub table title(reader: Person, night: Night) -> Str {
 }
 
 pub table opening(reader: Person, night: Night) -> Str {
-  :you | 1 => "You have climbed the old tower to be alone. A small moon rises on the wrong side of the sky and stops just overhead. An old woman is standing on the underside of it, holding a lamp."
+  :you | 1 => "You have climbed the old tower to be alone. A small moon rises on the wrong side of the sky and stops just overhead. An old woman is standing on the underside of it, beside a lamp."
   :you | 2 => "You have a job that you don’t care for, and have nearly persuaded yourself that it was a dream. You’re only up here to prove it."
   :you | 3 => "The house is full of relatives and covered dishes. You slip out without telling anyone, and yours are the only footprints on the hill."
   :you | 4 => "Midsummer. You take the stairs two at a time. She is waving before the moon has cleared the trees."

@@ -2,9 +2,10 @@
 h2 { margin: 0 0 .2rem; color: var(--yours); font: italic 1.3rem var(--font-story) }
 
 .choice {
-  display: grid;
-  gap: .1rem;
-  justify-content: start;
+  display: flex;
+  gap: 1rem;
+  align-items: center;
+  justify-content: space-between;
   padding: .7rem 1rem;
   border: 1px solid color-mix(in srgb, var(--yours) 40%, transparent);
   border-radius: .6rem;
@@ -15,6 +16,7 @@ h2 { margin: 0 0 .2rem; color: var(--yours); font: italic 1.3rem var(--font-stor
   transition: background .15s, border-color .15s;
 }
 .choice:hover:enabled { border-color: var(--yours); background: color-mix(in srgb, var(--yours) 15%, transparent) }
+.wording { display: grid; gap: .1rem }
 .prompt { font: 1.15rem/1.35 var(--font-story) }
 small { color: var(--soft); font: .78rem/1.4 var(--font-sans) }
 

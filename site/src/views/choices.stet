@@ -2,6 +2,7 @@
 import ../game
 import ../nights { Beat, Step, beat_of }
 import ../offers { Offer, offers_for }
+import ../picture/keepsakes { KeepsakeIcon }
 import ../planner { memories_in }
 import ../scene { Scene }
 import ../wording { counted_by }
@@ -20,8 +21,13 @@ pub view Choices(step: Step) {
           if event.click_count <= 1 { pick(step, offer.scene) }
         }
       >
-        <span class="prompt">{offer.scene.prompt}</span>
-        if note_on(offer) is some(note) { <small>{note}</small> }
+        <span class="wording">
+          <span class="prompt">{offer.scene.prompt}</span>
+          if note_on(offer) is some(note) { <small>{note}</small> }
+        </span>
+        if offer.obstacle is none and offer.scene.crossing is some(crossing) {
+          <KeepsakeIcon keepsake={crossing.keepsake} way={crossing.way}/>
+        }
       </button>
     }
   </section>

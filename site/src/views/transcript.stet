@@ -2,6 +2,7 @@
 import ../game
 import ../ledger { kept_by }
 import ../nights { Person, Step }
+import ../picture/keepsakes { KeepsakeIcon }
 import ../reading { Passage }
 import ../scene { Line, Memory }
 import ../script/narration
@@ -11,6 +12,7 @@ pub view Exchange(passage: Passage) {
   <section class="exchange" id="step-{passage.step}" tabindex="-1">
     if game.friendship.told().get(passage.step)?.crossing is some(crossing) {
       <p class="direction">
+        <KeepsakeIcon keepsake={crossing.keepsake} way={crossing.way}/>
         {narration.stage_direction(game.reader, crossing.keepsake, crossing.way)}
       </p>
     }
