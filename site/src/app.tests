@@ -1,18 +1,11 @@
-import test_tabs { BrowserTab, css, open_tab }
+import test_tabs { css }
+import ./page_steps { begin, pick, play_until }
 
 with test_tabs
 
-fn begin() -> BrowserTab {
-  tab = open_tab("/")
-  tab.click("Climb the tower")
-  tab
-}
-
-fn pick(tab: BrowserTab, prompt: Str) { tab.click(css(".prompt", text: prompt)) }
-
 test "a night is a question, a gift and a confession" {
   tab = begin()
-  expect tab.is_visible("What do you ask?")
+  expect tab.is_visible("What do you ask?") and tab.count(css(".debts li, .arc")) == 0
   pick(tab, "Will I see you again?")
   expect tab.texts(css(".tag")) == ["You must, on your fourth night: Dance with her"]
   expect tab.is_focused(css("#step-1")) and tab.is_visible("What do you give?")
@@ -37,4 +30,45 @@ test "the picture shows their ages, and what has gone up to the moon" {
   pick(tab, "Do we ever quarrel?")
   pick(tab, "Take back your cup, unbroken")
   expect tab.count(css(".moon .keepsake")) == 0
+}
+
+test "the accounts list each promise, and the chart draws it" {
+  tab = play_until(5)
+  expect tab.texts(css(".debts.by-you li")) == [
+    "Lie to her tonight",
+    "Take back your scarf, as wool your sixth",
+    "Quote her own words to her your sixth",
+    "Come with empty hands your last",
+  ]
+  expect tab.texts(css(".debts.by-her li")) == [
+    "Sit with you in the snow your third",
+    "Say that you have so much time your second",
+    "Smile your first",
+  ]
+  expect tab.texts(css(".aloft")) == ["On the moon, and owed back: the cup, the scarf."]
+  expect tab.count(css(".arc.by-you")) == 4 and tab.count(css(".arc.by-her")) == 3
+
+  // The nights are 80 apart, so this runs from the first to the fifth.
+  expect tab.attribute(css(".arc.due .shaft"), "d") == "M86 -18 C106 -68 374 -68 394 -21"
+  expect tab.attribute(css(".stop.current"), "transform") == "translate(400 0)"
+
+  // She has to smile on her seventh night, because of her sixth.
+  expect tab.count(css(`.arc[transform="rotate(180 320 0)"] [d^="M486 "][d$=" 554 -21"]`)) == 1
+}
+
+test "choices that would break a promise or strand a keepsake are barred, with the reason" {
+  tab = play_until(5)
+  pick(tab, "Would you rather we had never met?")
+  expect tab.texts(css(".choice:not([disabled]) .prompt")) == ["Take back your cup, unbroken"]
+  expect tab.texts(css(".choice[disabled] small"))
+    == List.filled(4, "The keepsakes couldn’t all come home the way she lived it.")
+  pick(tab, "Take back your cup, unbroken")
+  expect tab.texts(css(".choice small")) == [
+    "Then she must, on your first night: Call it a lovely night.",
+    "She remembers otherwise. You must: Lie to her.",
+    "She remembers otherwise. You must: Lie to her.",
+  ]
+  pick(tab, "You called your last night lovely. It didn’t hurt you at all.")
+  expect tab.texts(css(".tag.kept")) == ["Kept, from your first night: Lie to her"]
+  expect tab.texts(css(".debts .kept")) == ["Lie to her kept"]
 }

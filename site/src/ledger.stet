@@ -49,3 +49,22 @@ pub fn aloft_after(story: [Scene], reader: Person, night: Night) -> List<Loan> {
   gap_follows = if reader == :you { night } else { night - 1 }
   loans_in(story).filter(loan => loan.up_on <= gap_follows < (loan.down_on else night_count + 1))
 }
+
+pub type Standing = ahead | due | kept
+
+pub data Entry { key obligation: Obligation, standing: Standing }
+
+// The obligations that the reader knows of by the end of this night, or of what's told of it. The
+// other's are always still ahead, since they fall in the reader's past.
+pub fn entries_on(story: [Scene], debtor: Person, reader: Person, night: Night) -> List<Entry> {
+  so_far = reader.count_of(night)
+  known = obligations_of(story, debtor).filter(it => reader.count_of(it.said_on) <= so_far)
+  known.map(obligation => {
+    is_reached = debtor == reader and reader.count_of(obligation.memory.night) <= so_far
+    is_played = obligation.memory.step() < story.size
+    Entry {
+      obligation,
+      standing: if not is_reached { :ahead } else if is_played { :kept } else { :due },
+    }
+  })
+}

@@ -41,8 +41,8 @@ fn pick(step: Step, scene: Scene) {
 
 fn note_on(offer: Offer) -> Text? {
   match offer.obstacle {
-    some(:promise(deed)) => "She remembers otherwise: {deed.task}."
-    some(:keepsakes) => "The keepsakes couldn’t all be home in time."
+    some(:promise(deed)) => "She remembers otherwise. You must: {deed.task}."
+    some(:keepsakes) => "The keepsakes couldn’t all come home the way she lived it."
     none => consequence_of(offer.scene)
   }
 }
@@ -56,7 +56,7 @@ fn consequence_of(scene: Scene) -> Text? {
       none => "It weighs nothing, so it needn’t come back."
     }
     :confess => memories_in([scene]).first().map(memory => {
-      "She’ll have to, on {counted_by(:you, memory.night)} night: {memory.deed.task}."
+      "Then she must, on {counted_by(:you, memory.night)} night: {memory.deed.task}."
     })
     else => none
   }

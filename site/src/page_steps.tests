@@ -1,0 +1,66 @@
+// Steps for the page tests to use.
+import test_tabs { BrowserTab, css, open_tab }
+
+// One whole game: what's asked, given and confessed on each night.
+const prompts: List<List<Text>> = [
+  [
+    "Are we friends, where you come from?",
+    "Lend her your broken cup",
+    "I’m frightened of heights.",
+  ],
+  [
+    "What could I possibly give someone like you?",
+    "Lend her your red scarf",
+    "The night we met, you smiled. It’s the only reason I came back.",
+  ],
+  [
+    "Am I going to lose you too?",
+    "Share a silence with her",
+    "You said I had so much time. You could have warned me.",
+  ],
+  [
+    "Is this the best it gets?",
+    "Give her this dance",
+    "You sat with me in the snow. I’ve loved you ever since.",
+  ],
+  [
+    "Would you rather we had never met?",
+    "Take back your cup, unbroken",
+    "You called your last night lovely. It didn’t hurt you at all.",
+  ],
+  [
+    "Do I manage it well, at the end?",
+    "Take back your scarf, as wool",
+    "You called me a goose once. Some days it’s all I can remember.",
+  ],
+  [
+    "Do you remember me at all?",
+    "Leave her the view",
+    "You sat with me on the worst night of my life. I owe you for that.",
+  ],
+]
+
+pub fn begin() -> BrowserTab {
+  tab = open_tab("/")
+  tab.click("Climb the tower")
+  tab
+}
+
+pub fn pick(tab: BrowserTab, prompt: Str) { tab.click(css(".prompt", text: prompt)) }
+
+// Plays that game as far as the first choice of this night.
+pub fn play_until(night: Int) -> BrowserTab {
+  tab = begin()
+  for played in prompts[..night - 1] {
+    for prompt in played { pick(tab, prompt) }
+    tab.click("Wait ten years")
+  }
+
+  tab
+}
+
+pub fn play_to_the_end() -> BrowserTab {
+  tab = play_until(7)
+  for prompt in prompts[6] { pick(tab, prompt) }
+  tab
+}
