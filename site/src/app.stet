@@ -1,22 +1,45 @@
+import widgets/dialog
+import widgets/tabs
 import ./game
 import ./ledger { aloft_after }
+import ./nights { Person }
 import ./picture/sky { Sky }
 import ./views/accounts { Accounts }
 import ./views/chapter { Chapter }
+import ./views/contents { Contents }
 import ./views/welcome { Welcome }
 
 view Page() {
-  <div class="book dark">
+  live aloft = aloft_after(game.friendship.told(), game.reader, game.night)
+
+  <div class="book" class.dark={game.reader == :you} class.light={game.reader == :her}>
     <aside>
-      <Sky
-        night={game.night}
-        reader={game.reader}
-        aloft={aloft_after(game.friendship.told(), game.reader, game.night)}
-      />
+      <Sky night={game.night} reader={game.reader} aloft={@aloft}/>
       if game.has_begun { <Accounts/> }
     </aside>
     <main>
-      if game.has_begun { <Chapter key={(game.reader, game.night)}/> } else { <Welcome/> }
+      if game.has_begun { <Story/> } else { <Welcome/> }
     </main>
+    <dialog.ConfirmDialog/>
   </div>
+}
+
+view Story() {
+  <Contents/>
+  if game.is_over {
+    <tabs.Tabs
+      id="order"
+      aria-label="Order"
+      items={Person.all}
+      selected={game.reader}
+      on.select={game.turn_to(value, game.night)}
+    >
+      view label(reader) {
+        if reader == :you { "Your order" } else { "Her order" }
+      }
+    </tabs.Tabs>
+    <tabs.Panel id="order"><Chapter key={(game.reader, game.night)}/></tabs.Panel>
+  } else {
+    <Chapter key={game.night}/>
+  }
 }

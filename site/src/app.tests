@@ -1,5 +1,5 @@
-import test_tabs { css }
-import ./page_steps { begin, pick, play_until }
+import test_tabs { BrowserTab, css }
+import ./page_steps { begin, pick, play_to_the_end, play_until }
 
 with test_tabs
 
@@ -71,4 +71,80 @@ test "choices that would break a promise or strand a keepsake are barred, with t
   pick(tab, "You called your last night lovely. It didn’t hurt you at all.")
   expect tab.texts(css(".tag.kept")) == ["Kept, from your first night: Lie to her"]
   expect tab.texts(css(".debts .kept")) == ["Lie to her kept"]
+}
+
+// Turns through seven nights, and gathers the text of whatever matches on each.
+fn read_through(tab: BrowserTab, selector: Str) -> List<Text> {
+  var found = tab.texts(css(selector))
+  for _ in 0..6 {
+    tab.click("Wait ten years")
+    found.append(tab.texts(css(selector)))
+  }
+
+  found
+}
+
+test "her reading shows exactly your lines, from the last to the first" {
+  selector = each(".words", ".speaker")
+  tab = play_to_the_end()
+  expect tab.is_focused(css("#step-33"))
+  tab.click("Read it in her order")
+  hers = read_through(tab, selector)
+  tab.click("Read it in your order")
+  expect read_through(tab, selector) == hers.reversed()
+
+  // The greetings have 54 lines, and each night's three choices have 10.
+  expect hers.size == 124 and tab.has_text(css(".ending"), "spoke 124 lines")
+}
+
+test "the ending counts the lines that were marked as hurting each of them" {
+  tab = play_to_the_end()
+  tab.click("1: your first night")
+  yours = read_through(tab, ".hurts .thought").size
+  tab.click("Read it in her order")
+  hers = read_through(tab, ".hurts .thought").size
+  expect tab.texts(css(".ending p"))
+    == ["They were the same 124 lines. {yours} of them hurt you, and a different {hers} hurt her."]
+}
+
+test "the tabs show one night both ways, with different lines hurting" {
+  tab = play_to_the_end()
+  tab.click("2: your second night")
+  expect tab.count(css(".hurts")) == 0
+  expect tab.has_text(css(".direction"), "You unwind your red scarf")
+  tab.click("Her order")
+  expect tab.texts(css("article .eyebrow")) == ["her sixth night · your second"]
+  expect tab.has_text(css(".direction"), "I give you back your wool.")
+  expect tab.texts(css(".hurts .words")) == [
+    "You need a proper coat, you goose.",
+    "I might come again. I’m not promising.",
+    "I’m no good with sad people.",
+    "It’s full of dropped stitches.",
+    "What could I possibly give someone like you?",
+    "You’ll see, Noon. You have so much time.",
+    "I nearly didn’t come.",
+  ]
+  expect tab.texts(css(".tag.by-her")) == [
+    "Kept, from her second night: Call you a goose",
+    "She must, on her last night: Smile",
+    "Kept, from her fifth night: Say that you have so much time",
+  ]
+  expect tab.texts(css(".debts.by-her li")) == [
+    "Sit with you in the snow kept",
+    "Call you a goose kept",
+    "Say that you have so much time kept",
+    "Call it a lovely night her last",
+    "Smile her last",
+  ]
+  expect tab.count(css(".sky.turned")) == 1
+}
+
+test "earlier nights can be reread but not replayed, and nothing ahead can be read" {
+  tab = play_until(3)
+  pick(tab, "Am I ever happy again?")
+  expect tab.is_disabled("4: your fourth night") and not tab.is_visible("Her order")
+  tab.click("1: your first night")
+  expect tab.count(css(".choice")) == 0
+  tab.click("3: your third night")
+  expect tab.is_visible("What do you give?")
 }

@@ -1,17 +1,49 @@
 // The friendship that's being played, and the place in it that's on show.
+import json { Json }
+import storage
 import ./nights { Night, Person, night_of }
-import ./offers { choose, first_meeting }
+import ./offers { choose, first_meeting, resume }
 import ./scene { Scene }
 
-pub var friendship = first_meeting()
-pub var has_begun = false
-pub var night: Night = 1
-pub var reader = Person.you
+data Save { scenes: List<Text> = [] }
+Save is Json
 
+// With no night, it's at the latest one.
+data Bookmark { is_in_her_order: Bool = false, night: Night? = none }
+Bookmark is Json
+
+// Tabs share the friendship but each keeps its own place, so the two orders can be read side by
+// side.
+live save = storage.slot("friendship", Save {}, on.outside_change: load())
+live bookmark = storage.slot("bookmark", Bookmark {}, area: :session)
+
+pub var friendship = resume(@save.value.scenes) else first_meeting()
+
+pub live has_begun = @friendship.steps_taken > 1 or @bookmark.value.night == 1
+pub live is_over = @friendship.next_step() is none
 pub live latest_night = night_of(@friendship.steps_taken - 1)
+pub live night: Night = min(@bookmark.value.night else @latest_night, @latest_night)
+pub live reader: Person = if @is_over and @bookmark.value.is_in_her_order { :her } else { :you }
 
-pub fn begin() { @has_begun = true }
+pub fn play(scene: Scene) {
+  next = choose(@friendship, scene) else return
 
-pub fn play(scene: Scene) { @friendship = choose(@friendship, scene) else return }
+  // A confession brings on the next night, but the page stays on this one until it's been read.
+  turn_to(:you, @night)
+  @friendship = next
+  @save.set(Save { scenes: @friendship.told().map(told => told.name) })
+}
 
-pub fn turn_to(wanted: Night) { @night = wanted }
+pub fn turn_to(person: Person, wanted: Night) {
+  @bookmark.set(Bookmark { is_in_her_order: person == :her, night: wanted })
+}
+
+pub fn start_over() {
+  @friendship = first_meeting()
+  @save.set(Save {})
+  @bookmark.set(Bookmark {})
+}
+
+fn load() {
+  @friendship = resume(@save.value.scenes) else first_meeting()
+}

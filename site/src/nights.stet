@@ -34,6 +34,10 @@ pub fn Person.count_of(self, night: Night) -> Night {
   if self == :you { night } else { night_count + 1 - night }
 }
 
+pub fn Person.night_after(self, night: Night) -> Night? {
+  Night.of(if self == :you { night + 1 } else { night - 1 })
+}
+
 // Each of you is twenty at your own first meeting, and the moon passes every ten years.
 pub fn Person.age_on(self, night: Night) -> Int { 10 + 10 * @count_of(night) }
 

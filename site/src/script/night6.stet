@@ -6,11 +6,9 @@ pub const scenes: List<Scene> = greetings + questions + gifts + confessions
 
 const greetings: List<Scene> = [
   arrival(6, [
-    eve("I nearly didn’t come out."),
+    eve("I nearly didn’t come out.").hurts(:you, "You said that once, and thought nothing of it."),
     you("I’d have climbed the stairs either way."),
-    eve("I hardly know you, you know.")
-      .does([:hardly_know_you])
-      .hurts(:you, "She says it kindly. You would rather be shouted at."),
+    eve("I hardly know you, you know.").does([:hardly_know_you]),
   ]),
   parting(6, [
     eve("You’re out of breath."),

@@ -1,10 +1,11 @@
 // One night, from its title to the choice or the parting that it has reached.
 import ../game
-import ../nights { Night, night_of }
+import ../nights { Night, Person, night_of }
 import ../reading { passages, reading_of_night }
 import ../script/narration
 import ../wording { counted_by }
 import ./choices { Choices }
+import ./endings { Ending }
 import ./transcript { Exchange }
 
 pub view Chapter() {
@@ -28,23 +29,18 @@ pub view Chapter() {
 }
 
 view Parting() {
-  <footer>
+  <footer class="by-{game.reader.name}">
     <p class="narration">{narration.closing(game.reader, game.night)}</p>
-    if Night.of(game.night + 1) is some(next) {
-      <button
-        class="onward"
-        on.click={
-          game.turn_to(next)
-          go_to_title()
-        }
-      >
-        "Wait ten years"
-      </button>
+    if game.reader.night_after(game.night) is some(next) {
+      <button class="onward" on.click={turn_to(game.reader, next)}>"Wait ten years"</button>
+    } else {
+      <Ending/>
     }
   </footer>
 }
 
-pub fn go_to_title() {
+pub fn turn_to(reader: Person, night: Night) {
+  game.turn_to(reader, night)
   Window.focus("title")
   Window.scroll("html", 0, 0)
 }

@@ -1,4 +1,5 @@
 // One scene's lines, with what each costs and whom it binds.
+import ../aches { thought_at }
 import ../game
 import ../ledger { kept_by }
 import ../nights { Person, Step }
@@ -24,7 +25,7 @@ pub view Exchange(passage: Passage) {
 
 view SpokenLine(step: Step, line: Line, position: Int) {
   live kept = kept_by(game.friendship.told(), step, line).filter(it => it.debtor == game.reader)
-  live thought = if line.ache?.person == game.reader { line.ache?.thought } else { none }
+  live thought = thought_at(game.friendship.told(), game.reader, step, line)
 
   <div
     class="line by-{line.speaker.name}"

@@ -1,6 +1,5 @@
 // The first screen.
-import ../game
-import ./chapter { go_to_title }
+import ./chapter { turn_to }
 
 pub view Welcome() {
   <article>
@@ -18,14 +17,6 @@ pub view Welcome() {
       <dd>"Whatever you remember, she will have to live."</dd>
     </dl>
     <p class="lead">"Afterward, read the very same words as she heard them."</p>
-    <button
-      class="onward"
-      on.click={
-        game.begin()
-        go_to_title()
-      }
-    >
-      "Climb the tower"
-    </button>
+    <button class="onward" on.click={turn_to(:you, 1)}>"Climb the tower"</button>
   </article>
 }

@@ -1,0 +1,72 @@
+import test_tabs { css, open_tab, wait }
+import ./page_steps { begin, pick, play_to_the_end, play_until }
+
+with test_tabs
+
+test "a reload keeps a night that's half played" {
+  tab = play_until(3)
+  pick(tab, "Am I ever happy again?")
+  before = tab.texts(css(".words, .choice, .debts li"))
+  tab.reload()
+  expect tab.texts(css(".words, .choice, .debts li")) == before
+}
+
+test "a reload keeps your place in her reading" {
+  tab = play_to_the_end()
+  tab.click("Read it in her order")
+  tab.click("3: her third night")
+  tab.reload()
+  expect tab.texts(css("h1")) == ["The arithmetic"]
+}
+
+test "starting over asks first, and then forgets everything" {
+  tab = play_to_the_end()
+  tab.click("Her order")
+  tab.click("Start over")
+  tab.click("Keep it")
+  expect tab.texts(css("h1")) == ["A stranger who knows me"]
+  tab.click("Start over")
+  tab.click("Forget her")
+  expect tab.is_visible("Climb the tower")
+  tab.reload()
+  tab.click("Climb the tower")
+  expect tab.texts(css("h1")) == ["A stranger who knows you"] and tab.count(css(".words")) == 6
+}
+
+test "two tabs take turns at one friendship" {
+  first = play_until(2)
+  second = open_tab("/")
+  pick(second, "Do we ever quarrel?")
+  pick(first, "Tell her a joke, backward")
+  expect second.is_visible("What do you confess?")
+  expect second.texts(css(".words")) == first.texts(css(".words"))
+}
+
+test "a tab that's in her order follows another that starts over" {
+  first = play_to_the_end()
+  first.click("Her order")
+  second = open_tab("/")
+  second.click("Start over")
+  second.click("Forget her")
+  expect first.is_visible("Climb the tower") and first.count(css(".sky.night-1:not(.turned)")) == 1
+}
+
+test "a save that's damaged, or that breaks the rules, gives a new game" {
+  tab = play_until(2)
+  tab.store(:local, "friendship", each("][", `{"scenes":["1 arrival","1 ask again 1","cup down"]}`))
+  tab.reload()
+  tab.click("Climb the tower")
+  expect tab.count(css(".words")) == 6 and tab.is_visible("What do you ask?")
+}
+
+test "the game goes on when nothing can be saved" {
+  tab = open_tab("/")
+  tab.set_storage_full(true)
+  tab.click("Climb the tower")
+  for prompt in ["Will I see you again?", "Offer her a handshake", "I’m frightened of heights."] {
+    pick(tab, prompt)
+  }
+
+  tab.click("Wait ten years")
+  expect tab.texts(css("h1")) == ["The rain"]
+}

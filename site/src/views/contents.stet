@@ -1,0 +1,41 @@
+// The bar above the story, which leads to any night that has been reached.
+import widgets/dialog
+import ../game
+import ../nights { night_count }
+import ../wording { counted_by }
+import ./chapter { turn_to }
+
+pub view Contents() {
+  <header>
+    <nav class="by-{game.reader.name}" aria-label="Nights">
+      for count in 1..=night_count {
+        night = game.reader.count_of(count)
+        <button
+          class="plain"
+          aria-label="{count}: {counted_by(game.reader, night)} night"
+          aria-current={if night == game.night { "page" } else { "false" }}
+          disabled={night > game.latest_night}
+          on.click={turn_to(game.reader, night)}
+        >
+          "{count}"
+        </button>
+      }
+    </nav>
+    <button class="ghost small" on.click={offer_to_start_over()}>"Start over"</button>
+  </header>
+}
+
+action offer_to_start_over() {
+  skip if running
+
+  detail = "This friendship will be forgotten, in both directions."
+  if await dialog.confirm(
+    "Be strangers again?",
+    detail: detail,
+    accept: "Forget her",
+    decline: "Keep it",
+    is_destructive: true,
+  ) {
+    game.start_over()
+  }
+}
