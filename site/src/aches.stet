@@ -19,7 +19,7 @@ pub fn ache_count(story: [Scene], reader: Person) -> Int {
 
 table cost_to_her(deed: Deed) -> Str? {
   :name_you        => "You’ll think that I’m mad. You told me so. I say it as clearly as I can."
-  :name_herself    => "You said that I would leave it with you. I won’t be needing it."
+  :name_herself    => "You told me that I would have to. Keep it. I won’t be needing it."
   :call_out        => "You told me that you would look straight past me. I still thought that you might not."
   :hold_on         => "You won’t understand this for twenty years. I hold on for all twenty."
   :cry             => "You told me that I cried. I’m grateful. I could never have managed otherwise."

@@ -1,4 +1,4 @@
-import test_tabs { BrowserTab, css }
+import test_tabs { BrowserTab, css, wait }
 import ./page_steps { begin, pick, play_to_the_end, play_until }
 
 with test_tabs
@@ -61,7 +61,8 @@ test "choices that would break a promise or strand a keepsake are barred, with t
   pick(tab, "Would you rather we had never met?")
   expect tab.texts(css(".choice:not([disabled]) .prompt")) == ["Take back your cup, unbroken"]
   expect tab.texts(css(".choice[disabled] small"))
-    == List.filled(4, "The keepsakes couldn’t all come home the way she lived it.")
+    == ["Not yet. She remembers this on your sixth night."]
+      + List<Text>.filled(3, "Too few nights would be left for the keepsakes’ round trips.")
   pick(tab, "Take back your cup, unbroken")
   expect tab.texts(css(".choice small")) == [
     "Then she must, on your first night: Call it a lovely night.",
@@ -119,6 +120,7 @@ test "the tabs show one night both ways, with different lines hurting" {
     "You need a proper coat, you goose.",
     "I might come again. I’m not promising.",
     "I’m no good with sad people.",
+    "The night we met, you smiled. It’s the only reason I came back.",
     "It’s full of dropped stitches.",
     "What could I possibly give someone like you?",
     "You’ll see, Noon. You have so much time.",
@@ -147,4 +149,32 @@ test "earlier nights can be reread but not replayed, and nothing ahead can be re
   expect tab.count(css(".choice")) == 0
   tab.click("3: your third night")
   expect tab.is_visible("What do you give?")
+}
+
+test "a double click makes one choice, and doesn't turn the page" {
+  set_time_limit(120s)
+  tab = begin()
+  tab.resize(1360, 820)
+  expect not tab.overflows_horizontally(css("html"))
+  for heading in ["What do you ask?", "What do you give?", "What do you confess?"] {
+    expect tab.texts(css("#choose")) == [heading]
+    wait(2s)
+    tab.double_click(css(".choice:last-child"))
+  }
+
+  expect tab.texts(css("h1")) == ["A stranger who knows you"]
+}
+
+test "both readings fit a small phone" {
+  set_time_limit(120s)
+  tab = play_to_the_end()
+  tab.resize(320, 640)
+  expect not tab.overflows_horizontally(css("html"))
+  tab.click("Read it in her order")
+  expect not tab.overflows_horizontally(css("html"))
+}
+
+test "random clicks and reloads never break the page" {
+  set_time_limit(120s)
+  play_until(each(1, 4, 7)).run_random_steps(60)
 }

@@ -1,14 +1,15 @@
 // What you're offered at each step, and how a choice moves the friendship on.
 import ./deeds { Deed }
 import ./friendship { Friendship }
-import ./nights { Step, beat_of }
+import ./nights { Night, Step, beat_of }
 import ./planner { left_undone, memories_in, suits_the_past }
 import ./scene { Scene }
 import ./script
 
 pub type Obstacle =
   | promise(Deed)  // She remembers you doing this instead.
-  | keepsakes      // The nights that are left couldn't bring every keepsake home as she remembers.
+  | too_soon(Night)  // She remembers you doing it on this later night.
+  | keepsakes  // The nights that are left couldn't bring every keepsake home as she remembers.
 
 pub data Offer { scene: Scene, obstacle: Obstacle? }
 
@@ -48,6 +49,9 @@ pub fn offers_for(friendship: Friendship) -> List<Offer> {
 
 fn obstacle_to(friendship: Friendship, step: Step, scene: Scene) -> Obstacle? {
   if friendship.then(script.scenes, scene) is not none { return none }
-  undone = left_undone(memories_in(friendship.told()), step, scene)
-  if undone.first() is some(deed) { :promise(deed) } else { :keepsakes }
+  memories = memories_in(friendship.told())
+  if left_undone(memories, step, scene).first() is some(deed) { return :promise(deed) }
+  later = memories.first_where(memory => memory.step() > step and scene.shows(:you, memory.deed))
+  if later is some(memory) and scene.crossing?.way == :down { return :too_soon(memory.night) }
+  :keepsakes
 }

@@ -1,13 +1,14 @@
-// A friend, standing at the origin and facing right. They stoop and turn gray with age, and the
-// longer they've known the other, the further they reach out.
+// A friend, standing at the origin and facing right. They stoop and turn gray with age.
 import ../nights { Night, Person }
 
 pub view Figure(person: Person, night: Night) {
   meetings = person.count_of(night)
   stoop = max(0, meetings - 4) * 4
-  reach = min(meetings, 4) * 31 - 19
 
-  <g class="figure {person.name}" style.color="hsl(22 {52 - meetings * 7}% {20 + meetings * 10}%)">
+  <g
+    class="figure {person.name}"
+    style.color="hsl(22 {max(0, 60 - meetings * 12)}% {26 + meetings * meetings * 4 / 3}%)"
+  >
     <path class="legs" d="M-5 -24 V-2 h3 M4 -24 V-2 h4"/>
     if person == :you and meetings >= 6 { <path class="cane" d="M21 0 V-31 q0 -6 -7 -5"/> }
     <g transform="rotate({stoop} 0 -24)">
@@ -18,13 +19,22 @@ pub view Figure(person: Person, night: Night) {
           <circle class="hair" cx="-9" cy="-76" r="5.5"/>
         }
       }
+      <g transform="rotate({-reach(meetings)} 1 -54)">
+        <path class="arm" d="M1 -54 v25"/>
+        <circle class="skin" cx="1" cy="-25" r="3.2"/>
+      </g>
       <circle class="skin" cx="1" cy="-69" r="9"/>
       <path class="hair" d="M10 -73 a10 10 0 1 0 -16 11 q4 -3 5 -9 q6 1 11 -2 Z"/>
       <circle class="eye" cx="6" cy="-68.5" r="1.1"/>
-      <g transform="rotate({-reach} 1 -54)">
-        <path class="arm" d="M1 -54 v22"/>
-        <circle class="skin" cx="1" cy="-29" r="3.2"/>
-      </g>
     </g>
   </g>
+}
+
+// How far the arm is raised, in degrees. Their hands meet only on the middle night.
+table reach(meetings: Night) -> Int {
+  1    => 8
+  2    => 28
+  3    => 15
+  4    => 139
+  else => 108
 }

@@ -14,7 +14,7 @@ const houses: List<(Int, Int)> = [
 
 pub view Sky(night: Night, reader: Person, aloft: [Loan]) {
   // They stand closest on the middle night.
-  live apart = 20 + (night - 4).abs() * 7
+  live apart = 22 + (night - 4).abs() * 7
 
   <div class="sky night-{night}" class.turned={reader == :her}>
     <svg
@@ -32,7 +32,7 @@ pub view Sky(night: Night, reader: Person, aloft: [Loan]) {
         }
         <g class="orbit" key={night}>
           <g transform="rotate(180) translate({-@apart} 78)">
-            <Moon is_lit={night != 5} aloft={aloft} reader={reader}/>
+            <Moon aloft={aloft} night={night}/>
             <Figure person={:her} night={night}/>
           </g>
         </g>
@@ -71,7 +71,9 @@ view Gradients() {
 }
 
 // It's drawn her way up, with the origin at her feet.
-view Moon(is_lit: Bool, aloft: [Loan], reader: Person) {
+view Moon(aloft: [Loan], night: Night) {
+  is_lit = night != 5
+
   <g class="moon" class.lit={is_lit}>
     if is_lit { <circle cy="130" r="250" fill="url(#haze)"/> }
     <circle class="ground" cy="130" r="130"/>
@@ -95,7 +97,10 @@ view Moon(is_lit: Bool, aloft: [Loan], reader: Person) {
     </g>
     for at, loan in aloft {
       <g transform="rotate({28 + at * 19} 0 130)">
-        <KeepsakeShape keepsake={loan.keepsake} way={if reader == :you { :up } else { :down }}/>
+        <KeepsakeShape
+          keepsake={loan.keepsake}
+          way={if loan.down_on == night { :down } else { :up }}
+        />
       </g>
     }
   </g>

@@ -65,7 +65,7 @@ pub table stage_direction(reader: Person, keepsake: Keepsake, way: Way) -> Str {
   :you | :candle | :up   => "You pass up the stub of a candle."
   :you | :candle | :down => "She hands down your candle. It has been growing taller every night."
   :her | :scarf  | :down => "You give me a ball of red wool. I’ll have to learn to knit."
-  :her | :scarf  | :up   => "I give you back your wool. It has taken me all this time to make it a scarf."
+  :her | :scarf  | :up   => "I give you back your wool. It’s a scarf now, more or less."
   :her | :tree   | :down => "You give me a pear pip. I’ll find something to plant it in."
   :her | :tree   | :up   => "I give you back your pip. It’s in blossom."
   :her | :cup    | :down => "You give me a perfect blue cup."

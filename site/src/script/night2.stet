@@ -72,7 +72,9 @@ const gifts: List<Scene> = [
 
 const confessions: List<Scene> = [
   confession(2, "smile", [
-    you("The night we met, you smiled. It’s the only reason I came back.").recalls(1, :smile),
+    you("The night we met, you smiled. It’s the only reason I came back.")
+      .recalls(1, :smile)
+      .hurts(:her, "So I’m not even to look sorry."),
     eve("I’ll bear that in mind."),
     you("I’m no good with sad people.")
       .hurts(:her, "I had been saving something up to tell you. I put it away."),

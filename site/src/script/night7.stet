@@ -76,7 +76,7 @@ const confessions: List<Scene> = [
     you("You left your name with me sixty years ago. I’m only bringing it back.")
       .recalls(1, :name_herself)
       .does([:repay]),
-    eve("Nobody has ever called me anything.")
+    eve("I’ve never had a name before.")
       .hurts(:you, "Then nobody chose it. It has only ever been passed between you."),
     you("I’d like to call you Eve, if I may."),
   ]),

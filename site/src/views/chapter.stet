@@ -1,11 +1,12 @@
 // One night, from its title to the choice or the parting that it has reached.
 import ../game
-import ../nights { Night, Person, night_of }
+import ../nights { night_of }
 import ../reading { passages, reading_of_night }
 import ../script/narration
 import ../wording { counted_by }
 import ./choices { Choices }
 import ./endings { Ending }
+import ./turning { Onward }
 import ./transcript { Exchange }
 
 pub view Chapter() {
@@ -32,15 +33,9 @@ view Parting() {
   <footer class="by-{game.reader.name}">
     <p class="narration">{narration.closing(game.reader, game.night)}</p>
     if game.reader.night_after(game.night) is some(next) {
-      <button class="onward" on.click={turn_to(game.reader, next)}>"Wait ten years"</button>
+      <Onward reader={game.reader} night={next}>"Wait ten years"</Onward>
     } else {
       <Ending/>
     }
   </footer>
-}
-
-pub fn turn_to(reader: Person, night: Night) {
-  game.turn_to(reader, night)
-  Window.focus("title")
-  Window.scroll("html", 0, 0)
 }

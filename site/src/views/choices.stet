@@ -42,7 +42,8 @@ fn pick(step: Step, scene: Scene) {
 fn note_on(offer: Offer) -> Text? {
   match offer.obstacle {
     some(:promise(deed)) => "She remembers otherwise. You must: {deed.task}."
-    some(:keepsakes) => "The keepsakes couldn’t all come home the way she lived it."
+    some(:too_soon(night)) => "Not yet. She remembers this on {counted_by(:you, night)} night."
+    some(:keepsakes) => "Too few nights would be left for the keepsakes’ round trips."
     none => consequence_of(offer.scene)
   }
 }

@@ -3,7 +3,7 @@ import widgets/dialog
 import ../game
 import ../nights { night_count }
 import ../wording { counted_by }
-import ./chapter { turn_to }
+import ./turning { turn_to }
 
 pub view Contents() {
   <header>

@@ -3,7 +3,7 @@ import ../aches { ache_count }
 import ../game
 import ../nights { night_count }
 import ../reading { reading }
-import ./chapter { turn_to }
+import ./turning { Onward }
 
 pub view Ending() {
   live line_count = reading(game.friendship.told(), game.reader).size
@@ -15,7 +15,7 @@ pub view Ending() {
         <p>
           "You did everything that she remembered. The two of you spoke {@line_count} lines in all, and she heard every one, from the last to the first."
         </p>
-        <button class="onward" on.click={turn_to(:her, night_count)}>"Read it in her order"</button>
+        <Onward reader={:her} night={night_count}>"Read it in her order"</Onward>
       }
       :her => {
         yours = ache_count(game.friendship.told(), :you)
@@ -24,7 +24,7 @@ pub view Ending() {
         <p>
           "They were the same {@line_count} lines. {yours} of them hurt you, and a different {hers} hurt her."
         </p>
-        <button class="onward" on.click={turn_to(:you, 1)}>"Read it in your order"</button>
+        <Onward reader={:you} night={1}>"Read it in your order"</Onward>
       }
     }
   </section>

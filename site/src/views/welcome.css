@@ -5,3 +5,8 @@ h1 em { display: block; color: var(--hers) }
 dl { display: grid; grid-template-columns: auto 1fr; gap: .6rem 1.2rem; align-items: baseline; width: 100%; margin: 0; padding-block: 1.2rem; border-block: 1px solid var(--rule) }
 dt { color: var(--yours); font: 600 .72rem var(--font-sans); letter-spacing: .14em; text-transform: uppercase }
 dd { margin: 0; color: var(--soft); font-size: 1.12rem; font-style: italic }
+
+/* On a phone, the way in comes before the explanation, so that it's on the first screen. */
+@media (max-width: 860px) {
+  dl, dl + .lead { order: 1 }
+}

@@ -1,5 +1,5 @@
 // The first screen.
-import ./chapter { turn_to }
+import ./turning { Onward }
 
 pub view Welcome() {
   <article>
@@ -17,6 +17,6 @@ pub view Welcome() {
       <dd>"Whatever you remember, she will have to live."</dd>
     </dl>
     <p class="lead">"Afterward, read the very same words as she heard them."</p>
-    <button class="onward" on.click={turn_to(:you, 1)}>"Climb the tower"</button>
+    <Onward reader={:you} night={1}>"Climb the tower"</Onward>
   </article>
 }

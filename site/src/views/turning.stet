@@ -1,0 +1,16 @@
+// Going from one night to another.
+import ../game
+import ../nights { Night, Person }
+
+// This can appear under the pointer halfway through a double click, which mustn't turn the page.
+pub view Onward(reader: Person, night: Night, children: view()) {
+  <button class="onward" on.click={if event.click_count <= 1 { turn_to(reader, night) }}>
+    children()
+  </button>
+}
+
+pub fn turn_to(reader: Person, night: Night) {
+  game.turn_to(reader, night)
+  Window.focus("title")
+  Window.scroll("html", 0, 0)
+}
