@@ -16,10 +16,7 @@ pub view Choices(step: Step) {
       <button
         class="plain choice"
         disabled={offer.obstacle is not none}
-        on.click={
-          // A double click's second half would land on whatever choice came next.
-          if event.click_count <= 1 { pick(step, offer.scene) }
-        }
+        on.click={pick(step, offer.scene)}
       >
         <span class="wording">
           <span class="prompt">{offer.scene.prompt}</span>

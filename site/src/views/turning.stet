@@ -2,11 +2,8 @@
 import ../game
 import ../nights { Night, Person }
 
-// This can appear under the pointer halfway through a double click, which mustn't turn the page.
 pub view Onward(reader: Person, night: Night, children: view()) {
-  <button class="onward" on.click={if event.click_count <= 1 { turn_to(reader, night) }}>
-    children()
-  </button>
+  <button class="onward" on.click={turn_to(reader, night)}>children()</button>
 }
 
 pub fn turn_to(reader: Person, night: Night) {
