@@ -7,6 +7,7 @@ test "a night is a question, a gift and a confession" {
   tab = begin()
   expect tab.is_visible("What do you ask?") and tab.count(css(".debts li, .arc")) == 0
   pick(tab, "Will I see you again?")
+  expect tab.texts(css("#step-1 .speaker")) == ["You", "Eve", "You", "Eve"]
   expect tab.texts(css(".tag")) == ["You must, on your fourth night: Dance with her"]
   expect tab.is_focused(css("#step-1")) and tab.is_visible("What do you give?")
   pick(tab, "Offer her a handshake")
@@ -30,6 +31,15 @@ test "the picture shows their ages, and what has gone up to the moon" {
   pick(tab, "Do we ever quarrel?")
   pick(tab, "Take back your cup, unbroken")
   expect tab.count(css(".moon .keepsake")) == 0
+}
+
+test "in her order the cup goes up whole, on the one night that her lamp is out" {
+  tab = play_to_the_end()
+  tab.click("Read it in her order")
+  tab.click("3: her third night")
+  expect tab.count(css(`.moon:not(.lit) [data-keepsake="cup down"]`)) == 1
+  tab.click("Wait ten years")
+  expect tab.count(css(`.moon.lit [data-keepsake="cup up"]`)) == 1
 }
 
 test "the accounts list each promise, and the chart draws it" {
@@ -69,6 +79,7 @@ test "choices that would break a promise or strand a keepsake are barred, with t
     "She remembers otherwise. You must: Lie to her.",
     "She remembers otherwise. You must: Lie to her.",
   ]
+  expect tab.texts(css(".debts .due")) == ["Lie to her tonight"]
   pick(tab, "You called your last night lovely. It didn’t hurt you at all.")
   expect tab.texts(css(".tag.kept")) == ["Kept, from your first night: Lie to her"]
   expect tab.texts(css(".debts .kept")) == ["Lie to her kept"]
