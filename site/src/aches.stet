@@ -9,8 +9,8 @@ import ./scene { Line, Scene }
 pub fn thought_at(story: [Scene], reader: Person, step: Step, line: Line) -> Text? {
   if line.ache is some(ache) and ache.person == reader { return ache.thought }
   if line.speaker != reader { return none }
-  obligation = try kept_by(story, step, line).first()
-  try cost_to_her(obligation.memory.deed)
+  costs = kept_by(story, step, line).filter_map(it => cost_to_her(it.memory.deed))
+  if costs.is_empty() { none } else { costs.join(" ") }
 }
 
 pub fn ache_count(story: [Scene], reader: Person) -> Int {

@@ -21,3 +21,9 @@ test "her smile hurts only if you told her about it" {
   smile = story[4].lines[4]
   expect (thought_at(story, :her, 4, smile) is not none) == (confession == "2 confess smile")
 }
+
+test "a line that keeps two promises shows the cost of both" {
+  story = playing(["2 confess smile", "5 confess lie"]).told()
+  thought = thought_at(story, :her, 4, story[4].lines[4]) else ""
+  expect thought.contains("you liar") and thought.contains("So I smile")
+}
