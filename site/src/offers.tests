@@ -1,6 +1,5 @@
-import ./nights { Night, step_at }
+import ./model
 import ./players { open_scenes, played_at_random, playing }
-import ./scene { Keepsake }
 
 fn open_after(names: [Str]) -> List<Text> { open_scenes(playing(names)).map(scene => scene.name) }
 
@@ -50,50 +49,73 @@ test "random games all reach the end, and between them play every scene" {
   expect script.scenes.map(it => it.name).filter(name => not played.has(name)) == []
 }
 
-// The seven gifts of every story, found by trying every gift on every night.
-fn all_gift_lists(so_far: [Int]) -> List<List<Int>> {
-  crossings = so_far.filter_map(index => script.scenes[index].crossing)
-  trips = Keepsake.all.map(thing => crossings.filter(it => it.keepsake == thing).map(it => it.way))
-  if not trips.all(trip => trip is [] | [:up] | [:up, :down]) { return [] }
-  night = Night.of(so_far.size + 1) else {
-    return if trips.any(trip => trip.size == 1) { [] } else { [so_far] }
-  }
-
-  var found = List<List<Int>>()
-  for index, scene in script.scenes {
-    if scene.fits(step_at(night, :give)) { found.append(all_gift_lists(so_far + [index])) }
-  }
-
-  found
-}
-
-// A plain model of whether a story can be finished, which shares no search with the planner.
-fn can_be_finished(story: [Scene], gift_lists: [List<Int>]) -> Bool {
-  owed = story.flat_map(it => it.lines).filter(it => it.speaker == :her).filter_map(it => it.memory)
-  var allowed = List<List<Bool>>()
-  for step in 0..35 {
-    allowed.push(script.scenes.map(scene => {
-      scene.fits(step)
-        and (step >= story.size or story[step].name == scene.name)
-        and owed.all(memory => memory.step() != step or scene.shows(:you, memory.deed))
-    }))
-  }
-
-  allowed.all(row => row.has(true))
-    and gift_lists.any(gifts => [0, 1, 2, 3, 4, 5, 6].all(at => allowed[at * 5 + 2][gifts[at]]))
-}
-
 test "a choice is refused only if there's no way to finish the story" {
   set_time_limit(120s)
-  gift_lists = all_gift_lists([])
+  gift_lists = model.all_gift_lists([])
   for seed in 1000..1030 {
     story = played_at_random(seed).plan
     for step in 0..35 {
       friendship = Friendship.after(script.scenes, story[..step]) else panic("it was played")
       for scene in script.scenes.filter(it => it.fits(step) and suits_the_past(story[..step], it)) {
         is_accepted = friendship.then(script.scenes, scene) is not none
-        expect is_accepted == can_be_finished(story[..step] + [scene], gift_lists)
+        expect is_accepted == model.can_be_finished(story[..step] + [scene], gift_lists)
       }
     }
   }
+}
+
+// What can come next depends on how far a game has got, what you still owe and which keepsakes have
+// crossed. The billions of games pass through few enough such situations to try them all.
+fn situation_of(told: [Scene]) -> List<Text> {
+  owed = model.recollections(told).filter(memory => memory.step() >= told.size)
+  facts = owed.map(memory => "{memory.night} {memory.deed.name}")
+    + told.filter(scene => scene.crossing is not none).map(scene => scene.name)
+  Set.of(facts + ["{told.size}"]).keys().sorted()
+}
+
+// Checks the offers here, and in each situation that they lead to and that hasn't been seen.
+fn explore(friendship: Friendship, gift_lists: [List<Int>], edit seen: Set<List<Text>>) {
+  told = friendship.told()
+  still_possible = model.gifts_that_suit(told, gift_lists)
+  offers = offers_for(friendship)
+  expect offers.map(it => (it.scene.name, it.obstacle is none)) == model.menu(told, still_possible)
+  for offer in offers {
+    if offer.obstacle is some(obstacle) {
+      expect is_the_true_reason(obstacle, told, offer.scene, still_possible)
+    } else if seen.add(situation_of(told + [offer.scene])) {
+      next = choose(friendship, offer.scene) else panic("an open offer was refused")
+      explore(next, still_possible, edit seen)
+    }
+  }
+}
+
+fn is_the_true_reason(
+  obstacle: Obstacle,
+  told: [Scene],
+  scene: Scene,
+  gift_lists: [List<Int>],
+) -> Bool {
+  owed = model.recollections(told)
+  broken = owed.filter(memory => memory.step() == told.size and not scene.shows(:you, memory.deed))
+  match obstacle {
+    :promise(deed) => broken.any(memory => memory.deed == deed)
+
+    // However the story went on, this very gift would be given on that night.
+    :too_soon(night) => broken.is_empty()
+      and owed.any(memory => memory.night == night and scene.shows(:you, memory.deed))
+      and gift_lists.all(gifts => script.scenes[gifts[night - 1]] == scene)
+
+    // Each night's promises could be kept, if it weren't for the round trips.
+    :keepsakes => model.can_keep_each_promise(told + [scene])
+      and model.gifts_that_suit(told + [scene], gift_lists).is_empty()
+  }
+}
+
+test "in every situation, the model's choices are open, and the rest are barred for a true reason" {
+  set_time_limit(300s)
+  var seen = Set<List<Text>>()
+  explore(first_meeting(), model.all_gift_lists([]), edit seen)
+
+  // There are about 27,000 today. Far fewer would mean that the search had stopped short.
+  expect seen.size > 20_000
 }
