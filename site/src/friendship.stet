@@ -6,20 +6,24 @@ import ./nights { Step, night_of, step_count }
 import ./planner { plan_from }
 import ./scene { Line, Scene }
 
-pub type Friendship { pub readonly plan: List<Scene>, pub readonly steps_taken: Int }
+pub type Friendship {
+  pub readonly script: Frozen<List<Scene>>,
+  pub readonly plan: List<Scene>,
+  pub readonly steps_taken: Int,
+}
   claim makes_sense(@plan)
+  // Only the script's scenes can be offered or saved, so a plan mustn't rely on any other.
+  claim every scene in @plan { @script.value.has(scene) }
   claim 0 <= @steps_taken <= step_count
 
 // Picks up after these scenes, unless they can't be the start of a coherent story.
-pub fn Friendship.after(script: [Scene], told: [Scene]) -> Friendship? {
-  claim if result is some(friendship) { friendship.told() == told }
+pub fn Friendship.after(script: Frozen<List<Scene>>, told: [Scene]) -> Friendship? {
+  claim if result is some(friendship) { friendship.told() == told and friendship.script == script }
 
-  plan = try plan_from(script, told)
-  if not (is_coherent(plan) and told.size <= plan.size and plan[..told.size] == told) {
-    return none
-  }
-
-  Friendship { plan, steps_taken: told.size }
+  plan = try plan_from(script.value, told)
+  if not (is_coherent(plan) and plan.all(scene => script.value.has(scene))) { return none }
+  if told.size > plan.size or plan[..told.size] != told { return none }
+  Friendship { script, plan, steps_taken: told.size }
 }
 
 pub fn Friendship.told(self) -> [Scene] { @plan[..@steps_taken] }
@@ -28,31 +32,26 @@ pub fn Friendship.told(self) -> [Scene] { @plan[..@steps_taken] }
 pub fn Friendship.next_step(self) -> Step? { Step.of(@steps_taken) }
 
 // The friendship with one more scene, or none if that scene is refused.
-pub fn Friendship.then(self, script: [Scene], scene: Scene) -> Friendship? {
+pub fn Friendship.then(self, scene: Scene) -> Friendship? {
   // What has happened is never rewritten.
-  claim if result is some(next) { next.told() == @told() + [scene] }
+  claim if result is some(next) { next.told() == @told() + [scene] and next.script == @script }
 
   // There's no dead end, even if the planner were to find nothing.
   claim if @steps_taken < step_count and scene == @plan[@steps_taken] { result is not none }
 
   step = try @next_step()
-  if scene == @plan[step] { return Friendship { plan: @plan, steps_taken: step + 1 } }
-  Friendship.after(script, @told() + [scene])
+  if scene == @plan[step] { return Friendship { ..self, steps_taken: step + 1 } }
+  Friendship.after(@script, @told() + [scene])
 }
 
 // The harm to rule out is arriving at a meeting and finding that you can't do all that she has
 // remembered of it. One scene is always accepted, and it keeps every such memory at once.
-pub proof fn every_promise_can_be_kept(
-  friendship: Friendship,
-  script: [Scene],
-  said_at: Step,
-  line: Line,
-) {
+pub proof fn every_promise_can_be_kept(friendship: Friendship, said_at: Step, line: Line) {
   require said_at < friendship.steps_taken < step_count
   require friendship.told()[said_at].lines.has(line) and line.speaker == :her
 
   spec planned = friendship.plan[friendship.steps_taken]
-  claim friendship.then(script, planned) is not none
+  claim friendship.then(planned) is not none
   claim if line.memory is some(memory) and memory.step() == friendship.steps_taken {
     planned.shows(:you, memory.deed)
   }

@@ -31,13 +31,14 @@ const small_script: List<Scene> = List.filled_by(step_count, step => silence(ste
 
 // Plays these scenes at their steps, with silence between them.
 fn is_accepted(scenes: [(Step, Scene)]) -> Bool {
-  var friendship = Friendship.after(small_script, []) else panic("the script has a story")
+  script = Frozen.of(small_script + scenes.map(((_, scene)) => scene))
+  var friendship = Friendship.after(script, []) else panic("the script has a story")
   for (step, scene) in scenes {
     for quiet in copy friendship.steps_taken..step {
-      friendship = friendship.then(small_script, silence(quiet)) else panic("silence was refused")
+      friendship = friendship.then(silence(quiet)) else panic("silence was refused")
     }
 
-    friendship = friendship.then(small_script, scene) else return false
+    friendship = friendship.then(scene) else return false
   }
 
   true
@@ -67,6 +68,13 @@ test "a keepsake goes up only if it can come home, and then it has to" {
 
 test "nothing is played out of its place, or after the end" {
   expect not is_accepted([(0, silence(5))])
-  ended = Friendship.after(small_script, small_script[..step_count]) else panic("it's coherent")
-  expect ended.next_step() is none and ended.then(small_script, silence(34)) is none
+  ended = Friendship.after(Frozen.of(small_script), small_script[..step_count])
+    else panic("it's coherent")
+  expect ended.next_step() is none and ended.then(silence(34)) is none
+}
+
+test "a scene that isn't in the script is refused" {
+  script = Frozen.of(small_script)
+  expect Friendship.after(script, [silence(0), silence(1)]) is not none
+  expect Friendship.after(script, [silence(0), recollection(1, :lie)]) is none
 }

@@ -65,7 +65,10 @@ pub fn gifts_that_suit(story: [Scene], gift_lists: [List<Int>]) -> List<List<Int
 pub fn menu(told: [Scene], gift_lists: [List<Int>]) -> List<(Text, Bool)> {
   var by_prompt = Map<Text, (Text, Bool)>()
   for scene in script.scenes {
-    if told.size == 35 or not (scene.fits(told.size) and could_occur_to_you(told, scene)) { continue }
+    if told.size == 35 or not (scene.fits(told.size) and could_occur_to_you(told, scene)) {
+      continue
+    }
+
     if by_prompt.get(scene.prompt) is some((_, true)) { continue }
     by_prompt[scene.prompt] = (scene.name, can_be_finished(told + [scene], gift_lists))
   }
@@ -73,7 +76,8 @@ pub fn menu(told: [Scene], gift_lists: [List<Int>]) -> List<(Text, Bool)> {
   by_prompt.values()
 }
 
-// You can mention only what she did, lend only what you've never lent, and take back only what's up.
+// You can mention only what she did, lend only what you've never lent, and take back only what's
+// up.
 fn could_occur_to_you(told: [Scene], scene: Scene) -> Bool {
   for line in scene.lines {
     memory = line.memory else continue

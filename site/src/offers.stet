@@ -19,11 +19,11 @@ pub fn first_meeting() -> Friendship { resume([]) else panic("the script has no 
 pub fn resume(names: [Text]) -> Friendship? {
   var told = List<Scene>()
   for name in names { told.push(try script.scene_named(name)) }
-  through_greetings(try Friendship.after(script.scenes, told))
+  through_greetings(try Friendship.after(Frozen.of(script.scenes), told))
 }
 
 pub fn choose(friendship: Friendship, scene: Scene) -> Friendship? {
-  through_greetings(try friendship.then(script.scenes, scene))
+  through_greetings(try friendship.then(scene))
 }
 
 // Arrivals and partings aren't chosen, so they play by themselves.
@@ -38,7 +38,7 @@ fn through_greetings(take friendship: Friendship) -> Friendship {
 pub fn offers_for(friendship: Friendship) -> List<Offer> {
   step = friendship.next_step() else return []
   var by_prompt = Map<Text, Offer>()
-  for scene in script.scenes {
+  for scene in friendship.script.value {
     if not (scene.fits(step) and suits_the_past(friendship.told(), scene)) { continue }
     if by_prompt.get(scene.prompt) is some(offer) and offer.obstacle is none { continue }
     by_prompt[scene.prompt] = Offer { scene, obstacle: obstacle_to(friendship, step, scene) }
@@ -48,7 +48,7 @@ pub fn offers_for(friendship: Friendship) -> List<Offer> {
 }
 
 fn obstacle_to(friendship: Friendship, step: Step, scene: Scene) -> Obstacle? {
-  if friendship.then(script.scenes, scene) is not none { return none }
+  if friendship.then(scene) is not none { return none }
   memories = memories_in(friendship.told())
   if left_undone(memories, step, scene).first() is some(deed) { return :promise(deed) }
   later = memories.first_where(memory => memory.step() > step and scene.shows(:you, memory.deed))

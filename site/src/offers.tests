@@ -55,9 +55,10 @@ test "a choice is refused only if there's no way to finish the story" {
   for seed in 1000..1030 {
     story = played_at_random(seed).plan
     for step in 0..35 {
-      friendship = Friendship.after(script.scenes, story[..step]) else panic("it was played")
+      friendship =
+        Friendship.after(Frozen.of(script.scenes), story[..step]) else panic("it was played")
       for scene in script.scenes.filter(it => it.fits(step) and suits_the_past(story[..step], it)) {
-        is_accepted = friendship.then(script.scenes, scene) is not none
+        is_accepted = friendship.then(scene) is not none
         expect is_accepted == model.can_be_finished(story[..step] + [scene], gift_lists)
       }
     }
