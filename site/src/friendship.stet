@@ -39,9 +39,21 @@ pub fn Friendship.then(self, scene: Scene) -> Friendship? {
   // There's no dead end, even if the planner were to find nothing.
   claim if @steps_taken < step_count and scene == @plan[@steps_taken] { result is not none }
 
+  // The planner's search always ends. It goes one call deeper for each step, so at most 35.
+  claim terminates
+  claim never panics except ["deep recursion"]
+
   step = try @next_step()
   if scene == @plan[step] { return Friendship { ..self, steps_taken: step + 1 } }
   Friendship.after(@script, @told() + [scene])
+}
+
+pub fn Friendship.accepts(self, scene: Scene) -> Bool { @then(scene) is not none }
+
+pub fn Friendship.go_on_as_planned(edit self) {
+  require @steps_taken < step_count
+
+  @steps_taken += 1
 }
 
 // The harm to rule out is arriving at a meeting and finding that you can't do all that she has

@@ -2,7 +2,7 @@
 import json { Json }
 import storage
 import ./nights { Night, Person, night_of }
-import ./offers { choose, first_meeting, resume }
+import ./offers { choose, first_meeting, is_at_rest, resume }
 import ./scene { Scene }
 
 data Save { scenes: List<Text> = [] }
@@ -18,6 +18,7 @@ live save = storage.slot("friendship", Save {}, on.outside_change: load())
 live bookmark = storage.slot("bookmark", Bookmark {}, area: :session)
 
 pub var friendship = resume(@save.value.scenes) else first_meeting()
+tested claim is_at_rest(@friendship)
 
 pub live has_begun = @friendship.steps_taken > 1 or @bookmark.value.night == 1
 pub live is_over = @friendship.next_step() is none

@@ -1,6 +1,6 @@
 // Searches a script for a way to finish a story. Nothing here is trusted: a Friendship checks each
 // plan before it adopts it.
-import ./coherence { is_coherent }
+import ./coherence { is_coherent, makes_sense }
 import ./deeds { Deed }
 import ./nights { Step, beat_of, step_count }
 import ./scene { Crossing, Memory, Scene }
@@ -29,11 +29,20 @@ pub fn suits_the_past(story: [Scene], scene: Scene) -> Bool {
   })
 }
 
+pub proof fn a_coherent_story_suits_its_past(story: [Scene], step: Step) {
+  require makes_sense(story)
+  claim story[step].fits(step) and suits_the_past(story[..step], story[step])
+}
+
 pub fn memories_in(story: [Scene]) -> List<Memory> {
   story.flat_map(scene => scene.lines.filter_map(line => line.memory))
 }
 
 fn finish(script: [Scene], edit story: List<Scene>) -> Bool {
+  require story.size <= step_count
+  decreases step_count - story.size
+  claim result or story.size == old story.size
+
   if story.size == step_count { return is_coherent(story) }
   if is_dead_end(script, story) { return false }
   for scene in script {
