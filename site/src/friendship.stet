@@ -4,7 +4,7 @@
 import ./coherence { is_coherent, makes_sense }
 import ./nights { Step, night_of, step_count }
 import ./planner { plan_from }
-import ./scene { Line, Scene }
+import ./scene { Line, Memory, Scene }
 
 pub type Friendship {
   pub readonly script: Frozen<List<Scene>>,
@@ -49,6 +49,21 @@ pub fn Friendship.then(self, scene: Scene) -> Friendship? {
 }
 
 pub fn Friendship.accepts(self, scene: Scene) -> Bool { @then(scene) is not none }
+
+// She has spoken of this memory, so it's yours to make true.
+pub spec fn Friendship.she_has_recalled(self, memory: Memory) -> Bool {
+  any scene in @told() {
+    any line in scene.lines { line.speaker == :her and line.memory == memory }
+  }
+}
+
+pub fn Friendship.recollections(self) -> List<Memory> {
+  claim every memory in result { @she_has_recalled(memory) }
+
+  @told().flat_map(scene => scene.lines.filter_map(line => {
+    if line.speaker == :her { line.memory } else { none }
+  }))
+}
 
 pub fn Friendship.go_on_as_planned(edit self) {
   require @steps_taken < step_count

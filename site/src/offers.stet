@@ -1,15 +1,10 @@
 // What you're offered at each step, and how a choice moves the friendship on.
-import ./deeds { Deed }
 import ./friendship { Friendship }
-import ./nights { Night, Step, beat_of, step_count }
-import ./planner { a_coherent_story_suits_its_past, left_undone, memories_in, suits_the_past }
-import ./scene { Scene }
+import ./nights { Step, beat_of, step_count }
+import ./obstacles { Obstacle, is_founded, obstacle_to }
+import ./planner { a_coherent_story_suits_its_past, suits_the_past }
+import ./scene { Memory, Scene }
 import ./script
-
-pub type Obstacle =
-  | promise(Deed)  // She remembers you doing this instead.
-  | too_soon(Night)  // She remembers you doing it on this later night.
-  | keepsakes  // The nights that are left couldn't bring every keepsake home as she remembers.
 
 pub data Offer { scene: Scene, obstacle: Obstacle? }
 
@@ -85,6 +80,19 @@ pub fn offers_for(friendship: Friendship) -> List<Offer> {
     }
   }
 
+  // No open offer breaks a promise, and none is barred by a promise that was never made.
+  claim every offer in result {
+    every memory: Memory {
+      if offer.obstacle is none
+          and friendship.she_has_recalled(memory)
+          and memory.step() == friendship.steps_taken {
+        offer.scene.shows(:you, memory.deed)
+      }
+    }
+  }
+
+  claim every offer in result { is_founded(offer.obstacle, friendship, offer.scene) }
+
   step = friendship.next_step() else return []
   var by_prompt = Map<Text, Offer>()
   for at, scene in friendship.script.value {
@@ -92,6 +100,7 @@ pub fn offers_for(friendship: Friendship) -> List<Offer> {
       offer.scene.prompt == prompt and (offer.obstacle is none) == friendship.accepts(offer.scene)
     }
 
+    invariant every _, offer in by_prompt { is_founded(offer.obstacle, friendship, offer.scene) }
     invariant every seen in friendship.script.value[..at] {
       if friendship.accepts(seen) { is_open(by_prompt.get(seen.prompt)) }
     }
@@ -106,7 +115,7 @@ pub fn offers_for(friendship: Friendship) -> List<Offer> {
 
     if not (scene.fits(step) and suits_the_past(friendship.told(), scene)) { continue }
     if is_open(by_prompt.get(scene.prompt)) { continue }
-    by_prompt[scene.prompt] = Offer { scene, obstacle: obstacle_to(friendship, step, scene) }
+    by_prompt[scene.prompt] = Offer { scene, obstacle: obstacle_to(friendship, scene) }
   }
 
   by_prompt.values()
@@ -122,17 +131,4 @@ proof fn what_is_accepted_suits_the_past(friendship: Friendship, scene: Scene) {
   if friendship.then(scene) is some(next) {
     a_coherent_story_suits_its_past(next.plan, friendship.steps_taken)
   }
-}
-
-fn obstacle_to(friendship: Friendship, step: Step, scene: Scene) -> Obstacle? {
-  require step == friendship.steps_taken
-  claim (result is none) == friendship.accepts(scene)
-  claim if scene == friendship.plan[step] { result is none }
-
-  if friendship.accepts(scene) { return none }
-  memories = memories_in(friendship.told())
-  if left_undone(memories, step, scene).first() is some(deed) { return :promise(deed) }
-  later = memories.first_where(memory => memory.step() > step and scene.shows(:you, memory.deed))
-  if later is some(memory) and scene.crossing?.way == :down { return :too_soon(memory.night) }
-  :keepsakes
 }

@@ -109,6 +109,8 @@ fn is_the_true_reason(
     // Each night's promises could be kept, if it weren't for the round trips.
     :keepsakes => model.can_keep_each_promise(told + [scene])
       and model.gifts_that_suit(told + [scene], gift_lists).is_empty()
+
+    :conflict => broken.is_empty() and not model.can_keep_each_promise(told + [scene])
   }
 }
 
@@ -119,4 +121,15 @@ test "in every situation, the model's choices are open, and the rest are barred 
 
   // There are about 27,000 today. Far fewer would mean that the search had stopped short.
   expect seen.size > 20_000
+}
+
+test "a question whose only answer would contradict her isn't blamed on the keepsakes" {
+  // She has recalled the truth and some comfort on the fifth night. No confession has both of
+  // those and also tells her how it ends.
+  friendship = resume([
+    "1 arrival", "1 ask again 1", "1 give handshake", "1 confess heights", "1 parting",
+    "2 arrival", "2 ask old 1", "2 give joke", "2 confess name", "2 parting",
+    "3 arrival", "3 ask use 2", "3 give silence", "3 confess coat",
+  ]) else panic("it's a coherent start")
+  expect offers_for(friendship).map(offer => offer.obstacle) == [:conflict, none, none]
 }

@@ -68,13 +68,21 @@ fn can_fill(memories: [Memory], step: Step, scene: Scene) -> Bool {
 // conversation that leads to it.
 fn is_dead_end(script: [Scene], story: [Scene]) -> Bool {
   memories = memories_in(story)
-  var gift_steps = List<Step>()
   for step in story.size..step_count {
     if not script.any(scene => can_fill(memories, step, scene)) { return true }
+  }
+
+  strands_a_keepsake(script, story)
+}
+
+// Whether every way to give the gifts that she remembers would leave a keepsake on the moon.
+pub fn strands_a_keepsake(script: [Scene], story: [Scene]) -> Bool {
+  var gift_steps = List<Step>()
+  for step in story.size..step_count {
     if beat_of(step) == :give { gift_steps.push(step) }
   }
 
-  not can_bring_home(script, memories, crossings_in(story), gift_steps)
+  not can_bring_home(script, memories_in(story), crossings_in(story), gift_steps)
 }
 
 // Whether there are gifts for these steps that leave no keepsake on the moon.

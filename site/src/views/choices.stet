@@ -41,6 +41,7 @@ fn note_on(offer: Offer) -> Text? {
     some(:promise(deed)) => "She remembers otherwise. You must: {deed.task}."
     some(:too_soon(night)) => "Not yet. She remembers this on {counted_by(:you, night)} night."
     some(:keepsakes) => "Too few nights would be left for the keepsakes’ round trips."
+    some(:conflict) => "That would contradict something that she has remembered."
     none => consequence_of(offer.scene)
   }
 }
