@@ -1,5 +1,6 @@
 // What it takes for a whole story to make sense from both ends.
-import ./nights { Step, night_of, step_count }
+import ./deeds { Deed }
+import ./nights { Step, step_at, night_of, step_count }
 import ./scene { Keepsake, Line, Scene, Way }
 
 pub fn is_coherent(story: [Scene]) -> Bool {
@@ -62,6 +63,52 @@ pub proof fn memories_come_true(story: [Scene], step: Step, line: Line) {
     night_of(memory.step()) == memory.night and any done in story[memory.step()].lines {
       done.speaker != line.speaker and done.deeds.has(memory.deed)
     }
+  }
+}
+
+// What she remembers of a keepsake is what really crosses on that night.
+pub proof fn remembered_gifts_are_given(story: [Scene], step: Step, line: Line) {
+  require makes_sense(story) and story[step].lines.has(line)
+  claim if line.memory is some(memory) {
+    gift = story[step_at(memory.night, :give)]
+    match memory.deed {
+      :bring_nothing => gift.crossing is none
+      :hand_up => any keepsake: Keepsake { gift.carries(keepsake, :up) }
+      :take_back => any keepsake: Keepsake { gift.carries(keepsake, :down) }
+      :take_wool => gift.carries(:scarf, :down)
+      :take_pip => gift.carries(:tree, :down)
+      else => true
+    }
+  }
+}
+
+// The harm to rule out is being told two things about one night that can't both be so.
+pub proof fn no_two_memories_contradict(
+  story: [Scene],
+  step: Step,
+  line: Line,
+  other_step: Step,
+  other: Line,
+) {
+  require makes_sense(story) and story[step].lines.has(line) and story[other_step].lines.has(other)
+  require line.speaker == other.speaker
+  claim if line.memory is some(memory)
+      and other.memory is some(rival)
+      and memory.night == rival.night {
+    not is_absurd(memory.deed, rival.deed)
+  }
+}
+
+// This is written from the deeds' meanings, and shares nothing with the check on a scene's tags.
+spec fn is_absurd(one: Deed, other: Deed) -> Bool {
+  match one {
+    :bring_nothing => other is :hand_up | :take_back | :take_wool | :take_pip
+    :hand_up => other is :take_back | :take_wool | :take_pip
+    :take_wool => other == :take_pip
+    :lie => other == :tell_truth
+    :darken_lamp => other == :promise_lamp
+    :hardly_know_you => other == :know_you
+    else => false
   }
 }
 

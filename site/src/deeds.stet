@@ -45,3 +45,16 @@ pub table Deed    | beat: Beat | task: Str {
   darken_lamp     | :arrive    | "Let her lamp go out"
   hardly_know_you | :arrive    | "Say that she hardly knows you"
 }
+
+// Deeds that one person can't both do in one scene. Gifts aren't listed, since what a scene carries
+// settles those.
+pub fn are_opposed(one: Deed, other: Deed) -> Bool {
+  rules_out(one, other) or rules_out(other, one)
+}
+
+table rules_out(one: Deed, other: Deed) -> Bool {
+  :lie          | :tell_truth      => true
+  :promise_lamp | :darken_lamp     => true
+  :know_you     | :hardly_know_you => true
+  _             | _                => false
+}

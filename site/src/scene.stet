@@ -1,5 +1,5 @@
 // What a story is made of. A story is a list of scenes, with one for each step.
-import ./deeds { Deed }
+import ./deeds { Deed, are_opposed }
 import ./nights { Beat, Night, Person, Step, beat_of, night_of, step_at }
 
 // The speaker remembers that the other did this deed on this night.
@@ -44,6 +44,30 @@ pub data Scene {
   prompt: Text = "",
   lines: List<Line>,
   crossing: Crossing? = none,
+}
+  // The script is a constant, so a scene that's wrongly tagged stops the build.
+  where are_tags_sound(lines, beat, crossing)
+
+// Each deed belongs to the beat, agrees with what's carried, and is opposed to none of its doer's.
+fn are_tags_sound(lines: [Line], beat: Beat, crossing: Crossing?) -> Bool {
+  lines.all(line => line.deeds.all(deed => {
+    deed.beat == beat
+      and is_borne_out(deed, crossing)
+      and not lines.any(
+        it => it.speaker == line.speaker and it.deeds.any(other => are_opposed(deed, other))
+      )
+  }))
+}
+
+fn is_borne_out(deed: Deed, crossing: Crossing?) -> Bool {
+  match deed {
+    :bring_nothing => crossing is none
+    :hand_up => crossing?.way == :up
+    :take_back => crossing?.way == :down
+    :take_wool => crossing == Crossing { keepsake: :scarf, way: :down }
+    :take_pip => crossing == Crossing { keepsake: :tree, way: :down }
+    else => true
+  }
 }
 
 pub fn Scene.fits(self, step: Step) -> Bool {

@@ -38,4 +38,16 @@ test "every deed is remembered somewhere, and some scene makes each memory true"
   }
 }
 
+test "each gift is tagged with all that it does, so a promise bars no gift that would keep it" {
+  for scene in scenes.filter(it => it.beat == :give) {
+    expect scene.shows(:you, :hand_up) == scene.name.ends_with(" up")
+    expect scene.shows(:you, :take_back) == scene.name.ends_with(" down")
+    expect scene.shows(:you, :take_wool) == (scene.name == "scarf down")
+    expect scene.shows(:you, :take_pip) == (scene.name == "tree down")
+
+    // Only the last night's empty hands are ever remembered.
+    expect scene.shows(:you, :bring_nothing) == scene.name.starts_with("7 give")
+  }
+}
+
 test "the script has a whole story in it" { expect plan_from(scenes, []) is not none }
