@@ -35,6 +35,12 @@ pub fn Person.count_of(self, night: Night) -> Night {
 }
 
 pub fn Person.night_after(self, night: Night) -> Night? {
+  // Turning the page from a reader's first night visits each of the seven, in that reader's order.
+  claim match result {
+    some(next) => @count_of(next) == @count_of(night) + 1
+    none => @count_of(night) == night_count
+  }
+
   Night.of(if self == :you { night + 1 } else { night - 1 })
 }
 

@@ -1,31 +1,89 @@
 // The friendship as each of the two hears it.
-import ./nights { Night, Person, Step, night_of, step_count }
+import ./nights { Night, Person, Step, beats_a_night, step_at, step_count }
 import ./scene { Line, Scene }
 
 pub data Spoken { step: Step, line: Line }
 
 pub fn reading(story: [Scene], reader: Person) -> List<Spoken> {
   require story.size <= step_count
+  claim result.map(spoken => spoken.line) == lines_of(story, reader)
+  claim every spoken in result { was_spoken(story, spoken) }
+  claim every step, scene in story {
+    every line in scene.lines { result.has(Spoken { step, line }) }
+  }
 
-  yours = in_your_order(story)
+  as_heard_by(reader, in_your_order(story, 0, story.size))
+}
+
+// What the page shows of one night.
+pub fn passages_of_night(story: [Scene], reader: Person, night: Night) -> List<Passage> {
+  require story.size <= step_count
+  claim result.flat_map(passage => passage.lines) == lines_of_night(story, reader, night)
+  claim every passage in result {
+    every line in passage.lines { was_spoken(story, Spoken { step: passage.step, line }) }
+  }
+
+  start = step_at(night, :arrive)
+  (from, to) = (min(start, story.size), min(start + beats_a_night, story.size))
+  passages(as_heard_by(reader, in_your_order(story, from, to)))
+}
+
+spec fn lines_of(scenes: [Scene], reader: Person) -> [Line] {
+  yours = scenes.flat_map(scene => scene.lines)
   if reader == :you { yours } else { yours.reversed() }
 }
 
-pub fn reading_of_night(story: [Scene], reader: Person, night: Night) -> List<Spoken> {
-  require story.size <= step_count
-
-  reading(story, reader).filter(spoken => night_of(spoken.step) == night)
+spec fn lines_of_night(story: [Scene], reader: Person, night: Night) -> [Line] {
+  lines_of(story[min(5 * night - 5, story.size)..min(5 * night, story.size)], reader)
 }
 
-fn in_your_order(story: [Scene]) -> List<Spoken> {
+spec fn was_spoken(story: [Scene], spoken: Spoken) -> Bool {
+  spoken.step < story.size and story[spoken.step].lines.has(spoken.line)
+}
+
+// Your seven pages are every line that was played, each once and in its place. Hers, from your
+// last night to your first, are the same lines reversed.
+pub proof fn the_nights_make_up_the_reading(story: [Scene]) {
   require story.size <= step_count
-  claim result.map(spoken => spoken.line) == story.flat_map(scene => scene.lines)
-  claim every spoken in result {
-    spoken.step < story.size and story[spoken.step].lines.has(spoken.line)
+
+  spec played = story.flat_map(scene => scene.lines)
+  claim [1, 2, 3, 4, 5, 6, 7].flat_map(night => lines_of_night(story, :you, night)) == played
+  claim [7, 6, 5, 4, 3, 2, 1].flat_map(night => lines_of_night(story, :her, night))
+    == played.reversed()
+
+  one_more_night(story, 1)
+  one_more_night(story, 2)
+  one_more_night(story, 3)
+  one_more_night(story, 4)
+  one_more_night(story, 5)
+  one_more_night(story, 6)
+  one_more_night(story, 7)
+}
+
+proof fn one_more_night(story: [Scene], night: Night) {
+  spec before = lines_of(story[..min(5 * night - 5, story.size)], :you)
+  spec through = lines_of(story[..min(5 * night, story.size)], :you)
+  claim through == before + lines_of_night(story, :you, night)
+  claim through.reversed() == lines_of_night(story, :her, night) + before.reversed()
+}
+
+fn as_heard_by(reader: Person, take yours: List<Spoken>) -> List<Spoken> {
+  if reader == :you { yours } else { yours.reversed() }
+}
+
+fn in_your_order(story: [Scene], from: Int, to: Int) -> List<Spoken> {
+  require 0 <= from <= to <= story.size <= step_count
+  claim result.map(spoken => spoken.line) == lines_of(story[from..to], :you)
+  claim every spoken in result { was_spoken(story, spoken) }
+  claim every step in from..to {
+    every line in story[step].lines { result.has(Spoken { step, line }) }
   }
 
   var heard = List<Spoken>()
-  for step, scene in story { heard.append(scene.lines.map(line => Spoken { step, line })) }
+  for step in from..to {
+    heard.append(story[step].lines.map(line => Spoken { step, line }))
+  }
+
   heard
 }
 
@@ -42,8 +100,11 @@ pub proof fn readings_have_the_same_lines(story: [Scene]) {
 // One scene's lines, in the order that the reader hears them.
 pub data Passage { key step: Step, lines: List<Line> }
 
-pub fn passages(heard: [Spoken]) -> List<Passage> {
+fn passages(heard: [Spoken]) -> List<Passage> {
   claim result.flat_map(passage => passage.lines) == heard.map(spoken => spoken.line)
+  claim every passage in result {
+    every line in passage.lines { heard.has(Spoken { step: passage.step, line }) }
+  }
 
   var found = List<Passage>()
   for at, spoken in heard {

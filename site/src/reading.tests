@@ -12,6 +12,6 @@ test "each reading opens and closes on the same question, from opposite mouths" 
 
 test "she hears a night's scenes from last to first" {
   story = played_at_random(0).plan
-  expect passages(reading_of_night(story, :you, 2)).map(it => it.step) == [5, 6, 7, 8, 9]
-  expect passages(reading_of_night(story, :her, 2)).map(it => it.step) == [9, 8, 7, 6, 5]
+  expect passages_of_night(story, :you, 2).map(it => it.step) == [5, 6, 7, 8, 9]
+  expect passages_of_night(story, :her, 2).map(it => it.step) == [9, 8, 7, 6, 5]
 }

@@ -1,7 +1,7 @@
 // One night, from its title to the choice or the parting that it has reached.
 import ../game
 import ../nights { night_of }
-import ../reading { passages, reading_of_night }
+import ../reading { passages_of_night }
 import ../script/narration
 import ../wording { counted_by }
 import ./choices { Choices }
@@ -10,7 +10,7 @@ import ./turning { Onward }
 import ./transcript { Exchange }
 
 pub view Chapter() {
-  live heard = passages(reading_of_night(game.friendship.told(), game.reader, game.night))
+  live heard = passages_of_night(game.friendship.told(), game.reader, game.night)
 
   <article>
     <header>
