@@ -1,7 +1,7 @@
 import widgets/dialog
 import widgets/tabs
 import ./game
-import ./ledger { aloft_after }
+import ./loans { aloft_after }
 import ./nights { Person }
 import ./picture/sky { Sky }
 import ./views/accounts { Accounts }

@@ -1,7 +1,7 @@
-// What each friend owes the other, and where the keepsakes are.
-import ./nights { Night, Person, Step, night_count, night_of }
+// What each friend owes the other.
+import ./nights { Night, Person, Step, night_of }
 import ./reading { reading }
-import ./scene { Keepsake, Line, Memory, Scene }
+import ./scene { Line, Memory, Scene }
 
 // `debtor` has to make this memory true, since the other spoke of it on the night `said_on`.
 pub data Obligation { debtor: Person, said_on: Night, key memory: Memory }
@@ -23,31 +23,6 @@ pub fn kept_by(story: [Scene], step: Step, line: Line) -> List<Obligation> {
   if line.deeds.is_empty() { return [] }
   obligations_of(story, line.speaker)
     .filter(it => it.memory.step() == step and line.deeds.has(it.memory.deed))
-}
-
-// A keepsake's stay on the moon. It has no `down_on` while it's still there.
-pub data Loan { key keepsake: Keepsake, up_on: Night, down_on: Night? }
-
-pub fn loans_in(story: [Scene]) -> List<Loan> {
-  var found = List<Loan>()
-  for step, scene in story {
-    crossing = scene.crossing else continue
-    if crossing.way == :down { continue }
-    down_at = story.find_where(other => other.carries(crossing.keepsake, :down))
-    found.push(Loan {
-      keepsake: crossing.keepsake,
-      up_on: night_of(step),
-      down_on: down_at.map(at => night_of(at)),
-    })
-  }
-
-  found
-}
-
-// The keepsakes that the moon carries away from this night, as the reader lives it.
-pub fn aloft_after(story: [Scene], reader: Person, night: Night) -> List<Loan> {
-  gap_follows = if reader == :you { night } else { night - 1 }
-  loans_in(story).filter(loan => loan.up_on <= gap_follows < (loan.down_on else night_count + 1))
 }
 
 pub type Standing = ahead | due | kept

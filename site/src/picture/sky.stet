@@ -1,6 +1,6 @@
 // The tower and the moon. The origin is midway between the two friends, so that half a turn shows
 // the same night from her side.
-import ../ledger { Loan }
+import ../loans { Loan }
 import ../nights { Night, Person }
 import ./figure { Figure }
 import ./keepsakes { KeepsakeShape }

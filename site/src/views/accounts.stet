@@ -1,6 +1,7 @@
 // What each friend owes, as of the night that's on show.
 import ../game
-import ../ledger { Entry, aloft_after, entries_on }
+import ../ledger { Entry, entries_on }
+import ../loans { aloft_after }
 import ../nights { Person }
 import ../picture/chart { Chart }
 import ../wording { counted_by }
