@@ -1,15 +1,19 @@
 // What each friend owes the other.
-import ./nights { Night, Person, Step, night_of }
-import ./reading { reading }
+import ./nights { Night, Person, Step, night_of, step_count }
+import ./reading { Spoken, reading }
 import ./scene { Line, Memory, Scene }
 
 // `debtor` has to make this memory true, since the other spoke of it on the night `said_on`.
 pub data Obligation { debtor: Person, said_on: Night, key memory: Memory }
 
-// These are in the order that they fall due. A memory that's repeated binds from its first telling.
 pub fn obligations_of(story: [Scene], debtor: Person) -> List<Obligation> {
+  obligations_in(reading(story, debtor), debtor)
+}
+
+// These are in the order that they fall due. A memory that's repeated binds from its first telling.
+fn obligations_in(heard: [Spoken], debtor: Person) -> List<Obligation> {
   var found = List<Obligation>()
-  for spoken in reading(story, debtor) {
+  for spoken in heard {
     memory = spoken.line.memory else continue
     if spoken.line.speaker == debtor or found.any(it => it.memory == memory) { continue }
     found.push(Obligation { debtor, said_on: night_of(spoken.step), memory })
@@ -33,8 +37,8 @@ pub data Entry { key obligation: Obligation, standing: Standing }
 // other's are always still ahead, since they fall in the reader's past.
 pub fn entries_on(story: [Scene], debtor: Person, reader: Person, night: Night) -> List<Entry> {
   so_far = reader.count_of(night)
-  known = obligations_of(story, debtor).filter(it => reader.count_of(it.said_on) <= so_far)
-  known.map(obligation => {
+  known = reading(story, debtor).filter(it => reader.count_of(night_of(it.step)) <= so_far)
+  obligations_in(known, debtor).map(obligation => {
     is_reached = debtor == reader and reader.count_of(obligation.memory.night) <= so_far
     is_played = obligation.memory.step() < story.size
     Entry {

@@ -19,3 +19,18 @@ test "a memory that's told twice is owed once, from when the debtor first heard 
   expect summary(story, :you).filter(it => it.contains("take_back")) == ["4>7 take_back"]
   expect summary(story, :her).filter(it => it.contains("name_herself")) == ["7>1 name_herself"]
 }
+
+test "a memory that's told twice is listed from the first time that the reader hears it" {
+  story = playing([
+    "4 ask begin 1", "4 confess secret", "5 ask glad 1", "6 ask think 1", "7 confess name",
+  ]).told()
+  night = each(1..=7)
+
+  // You mention her name on your fourth night and your last.
+  hers = entries_on(story, :her, :you, night).map(it => it.obligation.memory.deed)
+  expect hers.count(deed => deed == :name_herself) == if night >= 4 { 1 } else { 0 }
+
+  // She recalls her first present on your sixth night, and again on your fourth.
+  yours = entries_on(story, :you, :her, night).map(it => it.obligation.memory.deed)
+  expect yours.count(deed => deed == :take_back) == if night <= 6 { 1 } else { 0 }
+}
