@@ -8,6 +8,14 @@ test "no line hurts both of them" {
   }
 }
 
+test "no line that could cost her something already hurts you, so none hurts both in any game" {
+  for line in script.scenes.flat_map(scene => scene.lines) {
+    if line.deeds.any(deed => cost_to_her(deed) is not none) {
+      expect line.speaker == :her and line.ache?.person != :you
+    }
+  }
+}
+
 test "everything that you can mention costs her something" {
   for line in script.scenes.flat_map(scene => scene.lines) {
     memory = line.memory else continue
