@@ -85,6 +85,21 @@ test "choices that would break a promise or strand a keepsake are barred, with t
   expect tab.texts(css(".debts .kept")) == ["Lie to her kept"]
 }
 
+test "a question that would contradict her is barred, and says so" {
+  tab = begin()
+  names = [
+    "1 arrival", "1 ask again 1", "1 give handshake", "1 confess heights", "1 parting",
+    "2 arrival", "2 ask old 1", "2 give joke", "2 confess name", "2 parting",
+    "3 arrival", "3 ask use 2", "3 give silence", "3 confess coat",
+  ]
+  tab.store(:local, "friendship", "\{\"scenes\":[\"{names.join(`","`)}\"]}")
+  tab.click("4: your fourth night")
+  expect tab.texts(css(".choice[disabled] .wording > *")) == [
+    "What’s the worst that’s still to come?",
+    "That would contradict something that she has remembered.",
+  ]
+}
+
 // Turns through seven nights, and gathers the text of whatever matches on each.
 fn read_through(tab: BrowserTab, selector: Str) -> List<Text> {
   var found = tab.texts(css(selector))
