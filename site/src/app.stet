@@ -9,6 +9,9 @@ import ./views/chapter { Chapter }
 import ./views/contents { Contents }
 import ./views/welcome { Welcome }
 
+// A friendship can't be got back, so no button forgets one without asking.
+claim before game.start_over() { dialog.confirm returned true }
+
 view Page() {
   live aloft = aloft_after(game.friendship.told(), game.reader, game.night)
 

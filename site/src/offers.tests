@@ -39,6 +39,16 @@ test "a save is refused if it names an unknown scene, or breaks a rule" {
   expect resume(["1 arrival", "1 ask again 1", "cup down"]) is none
 }
 
+test "a save that's made after any choice picks up at the same place" {
+  story = played_at_random(each(0..10)).plan
+  var friendship = first_meeting()
+  while friendship.next_step() is some(step) {
+    friendship = choose(friendship, story[step]) else panic("it was played")
+    resumed = resume(friendship.told().map(scene => scene.name)) else panic("a save was refused")
+    expect resumed.told() == friendship.told() and offers_for(resumed) == offers_for(friendship)
+  }
+}
+
 test "random games all reach the end, and between them play every scene" {
   set_time_limit(120s)
   var played = Set<Text>()
