@@ -91,6 +91,8 @@ fn expect_night(tab: BrowserTab, told: [Scene], reader: Person, night: Night) {
     == ["{ordinal(reader, night)} night · {ordinal(other, night)}"]
   expect tab.texts(css("article > .narration")) == [narration.opening(reader, night)]
   expect tab.texts(css(`nav [aria-current="page"]`)) == ["{by_count_of(reader, night)}"]
+  expect tab.attribute(css(".book"), "class")
+    == if reader == :you { "book dark" } else { "book light" }
   expect_transcript(tab, told, reader, night)
   for debtor in Person.all { expect_debts(tab, told, debtor, reader, night) }
   expect_sky(tab, told, reader, night)
@@ -134,6 +136,8 @@ fn parts_of(told: [Scene], reader: Person, step: Step, line: Line) -> List<Text>
 
 fn expect_debts(tab: BrowserTab, told: [Scene], debtor: Person, reader: Person, night: Night) {
   entries = entries_on(told, debtor, reader, night)
+  heading = if debtor == :you { "She remembers, so you must" } else { "You remember, so she must" }
+  expect tab.texts(css(".debts.by-{debtor.name} h2")) == [heading]
   expect tab.texts(css(".debts.by-{debtor.name} li")) == entries.map(entry => {
     memory = entry.obligation.memory
     match entry.standing {
@@ -183,6 +187,10 @@ fn expect_sky(tab: BrowserTab, told: [Scene], reader: Person, night: Night) {
 fn expect_choices(tab: BrowserTab, offers: [Offer]) {
   open = offers.filter(offer => offer.obstacle is none)
   expect tab.texts(css(".choice:not([disabled]) .prompt")) == open.map(it => it.scene.prompt)
+  for offer in open.filter(it => it.scene.crossing is not none) {
+    expect tab.count(css(".choice [data-keepsake='{offer.scene.name}']")) == 1
+  }
+
   expect tab.texts(css(".choice .wording > *"))
     == offers.flat_map(it => [it.scene.prompt] + note_on(it))
 }
