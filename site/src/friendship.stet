@@ -39,7 +39,7 @@ pub fn Friendship.then(self, scene: Scene) -> Friendship? {
   // There's no dead end, even if the planner were to find nothing.
   claim if @steps_taken < step_count and scene == @plan[@steps_taken] { result is not none }
 
-  // The planner's search always ends. It goes one call deeper for each step, so at most 35.
+  // The planner's search always ends. It goes just one call deeper for each step of the story.
   claim terminates
   claim never panics except ["deep recursion"]
 

@@ -71,6 +71,7 @@ pub proof fn her_page_shows_what_she_holds(story: [Scene], night: Night, keepsak
     == is_aloft(story[5 * night - 5..], keepsake, :down, :up)
   claim if night > 1 { hers == aloft_after(story, :you, night - 1) }
 
+  // Her list is worked out from your side of the gap, which this shows to be the same as hers.
   both_agree_who_has_it(story, 5 * night - 5, keepsake)
 }
 
