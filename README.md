@@ -13,30 +13,46 @@ The game is saved in your browser as you go. It's written in Stet, whose pages a
 
 ## The rules, and what's proved
 
-A `Friendship` always holds one whole story of seven nights, of which you've seen only the start. When you choose something else, a planner looks for a new story that includes it. The planner isn't trusted: its story is checked each time, and the choice is barred unless the check passes. It's proved that no friendship can exist without such a story, and so that:
+A `Friendship` always holds one whole story of seven nights, of which you've seen only the start. When you choose something else, a planner looks for a new story that includes it. The planner isn't trusted: its story is checked each time, and the choice is barred unless the check passes. It's proved that no friendship can exist without such a story, made of the script's scenes, and that the rules below hold.
 
 - **She recalls only nights that are later in your order,** and you mention only earlier ones.
-- **No memory conflicts with another.** One story makes all of them true at once, hers and yours.
-- **Every recollection can be fulfilled when its night comes.** At each step there's a scene that is accepted and does all that she has remembered of that step. A scene that would make a memory false is never accepted, and accepting one never rewrites what has been played.
-- **Gifts make sense in both directions.** At any moment, you, counting from your start, and she, counting from hers, agree on which keepsakes are on the moon. None is there at either end.
+- **No memory conflicts with another.** One story makes all of them true at once, hers and yours. What she remembers of empty hands or of a keepsake is what really crosses on that night. Nobody remembers two deeds of one night that exclude each other: empty hands and a keepsake, one going up and one coming down, the wool and the pip, a lie and the truth, a lamp kept lit and let go out, or "There you are" and hardly knowing you. That list was written by hand.
+- **Every recollection can be fulfilled when its night comes.** Until the story ends, at least one choice on offer is open, and every open one does all that she has remembered of that step. No memory of a step that's been played is false.
+- **Play never sticks.** An open choice is accepted, and never rewrites what has been played. Working it out always ends, and short of running out of stack or memory it can't panic. A new game, a choice and a save that loads each stop at the very next choice, or at the end.
+- **A barred choice cites no false memory.** If its reason says what you must do instead, or that she remembers it on a later night, she has spoken that memory. That the reason is the real cause is only tested.
+- **Gifts make sense in both directions.** Between any two nights, you, counting from your start, and she, counting from hers, agree on which keepsakes are on the moon. The page's list has just those, in either order, and none at either end.
+- **Both readings have exactly the same spoken lines.** Your seven pages are the lines that were played, each once and in its place. Her seven, from your last night to your first, are those in reverse.
+- **The lists of promises are true.** They have each memory that the reader has heard so far, once, in the order of the nights on which they fall due, and nothing else. One that's marked "kept" was done, and one that's marked "tonight" is still to do on that night.
+- **Starting over** happens only after you've confirmed it. This one rests on Stet's experimental model of a page.
 
-It's also proved that **both readings have exactly the same spoken lines:** yours is the lines of the scenes that were played, and hers is those in reverse.
+## Where the proofs stop
+
+- They end at the values that the views are given. What the views pass to the rules, and what they draw, is only tested.
+- They're about the memories and deeds that each line is tagged with, and not about its English.
+- They would all hold if the planner barred every choice but the one in its current story, or if every save were refused. Only tests show that neither happens.
+
+## What's checked as it's built or run
+
+- A scene's deeds have to belong to its beat, agree with what it carries, and not exclude each other. That's checked whenever a scene is made, so a wrongly tagged script doesn't build. The proofs about conflicts start from that check.
+- Each plan is checked as it's adopted, including the one behind a save.
 
 ## What's only tested
 
 - The script has a whole story in it, and every scene can be reached.
-- The planner bars a choice only when the story couldn't be finished. It's compared with a brute-force model over thirty random games.
-- The page offers the scenes that are accepted, gives a reason for each that's barred, and shows the lines of each reading.
-- The lists of promises, their chart, the picture, and that no line hurts both friends.
+- A choice is barred only when the story couldn't be finished, and its reason is the real cause. The offers are compared with a brute-force model at every combination of step, promises owed and keepsakes crossed that a player can reach, about 27,000 in all. Games that differ only in other ways are tried once.
+- The page draws what the rules say: lines, speakers, promises, choices, reasons, the chart and what's on the moon. It's read back after every choice and on every night of both readings, in games that between them play every scene.
+- A night that either of you names is the one in the line's tag, each memory has a telltale word of its deed, and each gift has all the tags that it should.
+- Which lines hurt, and that none hurts both friends.
 - Saving, reloading, two tabs, a damaged save, double clicks and a phone's width.
 
-The proofs are about the memories and deeds that each line is tagged with, and not about its English. A test checks that a night which she names is the one in her tag. That the rest of a line's words match its tags, and that a scene reads well both ways, has only been checked by reading.
+That the rest of a line's words match its tags, and that a scene reads well both ways, has only been checked by reading. The scenery has only been looked at.
 
 ## Where the brief was silent
 
 - You can't break a promise. A choice that would is struck out, so enough promises can leave just one open.
 - What binds her is a mention of an earlier meeting. The rest of your life doesn't, so your first night's confession costs her nothing. Likewise she has nothing to recall on your last.
 - If her first answer to a question would conflict with something, she recalls something else.
+- A memory that's told twice is one promise. It's listed from the first night on which the reader hears it.
 - A keepsake makes one round trip. The night that you take it back is, for her, the night that you give it.
 - Narration and thoughts aren't spoken, so they differ between the readings.
 
@@ -48,8 +64,8 @@ It's all in site/src.
 |-|-|
 | nights, deeds, scene | What a story is made of |
 | coherence, friendship, reading | The rules, and their claims |
-| planner, offers | Finding a story, and the choices that it leaves open |
-| ledger, aches | Who owes what, and which lines hurt |
+| planner, offers, obstacles | Finding a story, the choices that it leaves open, and why the rest are barred |
+| ledger, loans, aches | Who owes what, where the keepsakes are, and which lines hurt |
 | script/ | The dialogue and the narration |
 | game | The page's state, and saving it |
 | app, views/, picture/ | The HTML and the SVG |
