@@ -59,6 +59,15 @@ pub fn kept_by(story: [Scene], step: Step, line: Line) -> List<Obligation> {
       and line.deeds.has(it.memory.deed)
   }
 
+  claim every obligation: Obligation {
+    if was_incurred(story, obligation)
+        and obligation.debtor == line.speaker
+        and obligation.memory.step() == step
+        and line.deeds.has(obligation.memory.deed) {
+      result.any(it => it.memory == obligation.memory)
+    }
+  }
+
   if line.deeds.is_empty() { return [] }
   obligations_of(story, line.speaker)
     .filter(it => it.memory.step() == step and line.deeds.has(it.memory.deed))
