@@ -7,7 +7,7 @@ On each of seven nights you choose what to **ask**, **give** and **confess**. He
 The game is saved in your browser as you go. It's written in Stet, whose pages are experimental, and has been tried only in Chromium. It needs Node 22.15 or later to build.
 
     stet run --watch    # serves the page, and prints its address
-    stet test
+    stet test           # --scripts adds those in test/, which need Python 3 and Chromium
     stet prove
     stet release        # writes the site to site/dist
 
@@ -43,6 +43,7 @@ A `Friendship` always holds one whole story of seven nights, of which you've see
 - The page draws what the rules say: lines, speakers, promises, choices, reasons, the chart and what's on the moon. It's read back after every choice and on every night of both readings, in games that between them play every scene.
 - A night that either of you names is the one in the line's tag, each memory has a telltale word of its deed, and each gift has all the tags that it should.
 - Which lines hurt, and that none hurts both friends.
+- No button works while it's still invisible. Page tests skip animations, so the scripts in test/ step through them in Chromium.
 - Saving, reloading, two tabs, a damaged save, double clicks and a phone's width.
 
 That the rest of a line's words match its tags, and that a scene reads well both ways, has only been checked by reading. The scenery has only been looked at.

@@ -33,6 +33,12 @@ body { background: var(--paper); color: var(--ink); transition: background 1.2s 
 
 @keyframes appear { from { opacity: 0; translate: 0 .3rem } }
 
+/* Buttons that wait for the lines above them. The clip keeps clicks off them until they've half
+   faded in, as pointer-events would, but without sending every page test to Chromium. */
+.after-the-lines { animation: follow .7s .9s backwards }
+.after-the-lines:focus-within { animation-duration: 0s; animation-delay: 0s }
+@keyframes follow { from { opacity: 0; translate: 0 .3rem; clip-path: inset(50%) } }
+
 /* On a narrow screen the story goes under the picture. */
 @media (max-width: 860px) {
   .book { display: flex; flex-direction: column }

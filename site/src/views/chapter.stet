@@ -30,7 +30,7 @@ pub view Chapter() {
 }
 
 view Parting() {
-  <footer class="by-{game.reader.name}">
+  <footer class="after-the-lines by-{game.reader.name}">
     <p class="narration">{narration.closing(game.reader, game.night)}</p>
     if game.reader.night_after(game.night) is some(next) {
       <Onward reader={game.reader} night={next}>"Wait ten years"</Onward>

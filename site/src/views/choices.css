@@ -1,4 +1,4 @@
-.choices { display: grid; gap: .55rem; padding-top: 1.3rem; border-top: 1px solid var(--rule); animation: appear .7s .9s backwards }
+.choices { display: grid; gap: .55rem; padding-top: 1.3rem; border-top: 1px solid var(--rule) }
 h2 { margin: 0 0 .2rem; color: var(--yours); font: italic 1.3rem var(--font-story) }
 
 .choice {

@@ -10,7 +10,7 @@ import ../wording { counted_by }
 pub view Choices(step: Step) {
   live offers = offers_for(game.friendship)
 
-  <section class="choices" aria-labelledby="choose">
+  <section class="choices after-the-lines" aria-labelledby="choose">
     <h2 id="choose">"What do you {beat_of(step).name}?"</h2>
     for offer in @offers key offer.scene.prompt {
       <button
