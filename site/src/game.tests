@@ -42,6 +42,17 @@ test "two tabs take turns at one friendship" {
   expect second.texts(css(".words")) == first.texts(css(".words"))
 }
 
+test "a tab that slept through the rest of the game doesn't save over it" {
+  finished = play_to_the_end().stored(:local, "friendship")
+  tab = open_tab("/", browser: "another")
+  tab.click("Climb the tower")
+  tab.hide()
+  tab.store(:local, "friendship", finished, is_heard: false)
+  tab.show()
+  pick(tab, "Will I see you again?")
+  expect tab.stored(:local, "friendship") == finished and tab.is_visible("Her order")
+}
+
 test "a tab that's in her order follows another that starts over" {
   first = play_to_the_end()
   first.click("Her order")
