@@ -1,5 +1,6 @@
-import test_tabs { css, open_tab, wait }
+import test_tabs { css, open_blank_tab, open_tab, wait }
 import ./page_steps { begin, pick, play_to_the_end, play_until }
+import ./players { played_at_random }
 
 with test_tabs
 
@@ -51,6 +52,29 @@ test "a tab that slept through the rest of the game doesn't save over it" {
   tab.show()
   pick(tab, "Will I see you again?")
   expect tab.stored(:local, "friendship") == finished and tab.is_visible("Her order")
+}
+
+// The names that are saved once this many steps of a random game have been played.
+fn names_after(steps: Int, seed: Int) -> List<Text> {
+  played_at_random(seed).plan[..steps].map(scene => scene.name)
+}
+
+test "a choice adds to the saved game if that's the one on show, and otherwise shows that game" {
+  set_time_limit(120s)
+  shown = names_after(each(0, 2, 6, 33), 0)
+  saved = names_after(each(0, 2, 6, 33, 35), each(0, 1))
+  tab = open_blank_tab()
+  tab.store(:local, "friendship", json.encode(Save { scenes: shown }))
+  tab.visit("/")
+  if shown.is_empty() { tab.click("Climb the tower") }
+  tab.store(:local, "friendship", json.encode(Save { scenes: saved }), is_heard: false)
+  pick(tab, tab.texts(css(".choice:not([disabled]) .prompt"))[0])
+
+  after = json.decode<Save>(tab.stored(:local, "friendship") else "").scenes
+  expect after.starts_with(saved) and (after.size > saved.size) == (shown == saved)
+  screen = tab.screen()
+  tab.reload()
+  expect tab.screen() == screen
 }
 
 test "a tab that's in her order follows another that starts over" {
