@@ -55,6 +55,7 @@ That the rest of a line's words match its tags, and that a scene reads well both
 - If her first answer to a question would conflict with something, she recalls something else.
 - A memory that's told twice is one promise. It's listed from the first night on which the reader hears it.
 - A keepsake makes one round trip. The night that you take it back is, for her, the night that you give it.
+- Tabs share one friendship. A choice in a tab that has fallen behind isn't played, and the tab catches up instead.
 - Narration and thoughts aren't spoken, so they differ between the readings.
 
 ## The code

@@ -14,10 +14,10 @@ Bookmark is Json
 
 // Tabs share the friendship but each keeps its own place, so the two orders can be read side by
 // side.
-live save = storage.slot("friendship", Save {}, on.outside_change: load())
+live save = storage.slot("friendship", Save {})
 live bookmark = storage.slot("bookmark", Bookmark {}, area: :session)
 
-pub var friendship = resume(@save.value.scenes) else first_meeting()
+pub live friendship = resume(@save.value.scenes) else first_meeting()
 tested claim is_at_rest(@friendship)
 
 pub live has_begun = @friendship.steps_taken > 1 or @bookmark.value.night == 1
@@ -31,8 +31,12 @@ pub fn play(scene: Scene) {
 
   // A confession brings on the next night, but the page stays on this one until it's been read.
   turn_to(:you, @night)
-  @friendship = next
-  @save.set(Save { scenes: @friendship.told().map(told => told.name) })
+
+  // A tab that has missed another's saves drops the choice, and catches up with the newest game.
+  shown = @save.value
+  @save.change(newest => {
+    if newest == shown { newest.scenes = next.told().map(told => told.name) }
+  })
 }
 
 pub fn turn_to(person: Person, wanted: Night) {
@@ -40,11 +44,6 @@ pub fn turn_to(person: Person, wanted: Night) {
 }
 
 pub fn start_over() {
-  @friendship = first_meeting()
   @save.set(Save {})
   @bookmark.set(Bookmark {})
-}
-
-fn load() {
-  @friendship = resume(@save.value.scenes) else first_meeting()
 }

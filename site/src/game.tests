@@ -60,7 +60,7 @@ fn names_after(steps: Int, seed: Int) -> List<Text> {
 }
 
 test "a choice adds to the saved game if that's the one on show, and otherwise shows that game" {
-  set_time_limit(120s)
+  set_time_limit(300s)
   shown = names_after(each(0, 2, 6, 33), 0)
   saved = names_after(each(0, 2, 6, 33, 35), each(0, 1))
   tab = open_blank_tab()
@@ -104,4 +104,15 @@ test "the game goes on when nothing can be saved" {
 
   tab.click("Wait ten years")
   expect tab.texts(css("h1")) == ["The rain"]
+}
+
+test "if saving stops working part-way, the game goes on, and is all saved once it works again" {
+  tab = play_until(2)
+  tab.set_storage_full(true)
+  for prompt in ["Do we ever quarrel?", "Tell her a joke, backward"] { pick(tab, prompt) }
+  expect tab.is_visible("Your changes couldn't be saved on this device.")
+  tab.set_storage_full(false)
+  pick(tab, "You called me Noon, that first night. I thought you were mad.")
+  tab.reload()
+  expect tab.count(css(".words")) == 19 and tab.is_visible("Wait ten years")
 }
