@@ -94,6 +94,19 @@ test "a save that's damaged, or that breaks the rules, gives a new game" {
   expect tab.count(css(".words")) == 6 and tab.is_visible("What do you ask?")
 }
 
+const warning = "The friendship that was saved here can’t be read. Your first choice will begin a new one in its place."
+
+test "a save with a scene that has since been renamed isn't thrown away in silence" {
+  tab = play_until(3)
+  saved = (tab.stored(:local, "friendship") else "").replace("2 confess smile", "2 confess grin")
+  tab.store(:local, "friendship", saved)
+  tab.reload()
+  expect tab.is_visible(warning)
+  tab.click("Climb the tower")
+  pick(tab, "Will I see you again?")
+  expect tab.stored(:local, "friendship.unread") == saved
+}
+
 test "the game goes on when nothing can be saved" {
   tab = open_tab("/")
   tab.set_storage_full(true)
