@@ -107,6 +107,36 @@ test "a save with a scene that has since been renamed isn't thrown away in silen
   expect tab.stored(:local, "friendship.unread") == saved
 }
 
+type Damage = unharmed | renamed | dropped | repeated | cut_short
+
+fn damaged(take names: List<Text>, damage: Damage, at: Int) -> Text {
+  match damage {
+    :renamed => names[at] += "?"
+    :dropped => _ = names.remove(at)
+    :repeated => names.insert(at, copy names[at])
+    :unharmed | :cut_short => {}
+  }
+
+  text = json.encode(Save { scenes: names })
+  if damage == :cut_short { text.first_bytes(10 + 10 * at) } else { text }
+}
+
+test "any save is either carried on, or replaced after a warning and with a copy kept" {
+  set_time_limit(300s)
+  (names, damage) = (names_after(16, 0), each(Damage.all))
+  saved = damaged(names, damage, each(0, 7, 14))
+  tab = begin()
+  tab.store(:local, "friendship", saved)
+  if each(false, true) { tab.reload() }
+  expect tab.is_visible(warning) == (damage != :unharmed)
+  if damage == :unharmed { tab.click("4: your fourth night") }
+  pick(tab, tab.texts(css(".choice:not([disabled]) .prompt"))[0])
+
+  after = json.decode<Save>(tab.stored(:local, "friendship") else "").scenes
+  expect after.starts_with(names) or tab.stored(:local, "friendship.unread") == saved
+  expect tab.is_visible("What do you give?") and not tab.is_visible(warning)
+}
+
 test "the game goes on when nothing can be saved" {
   tab = open_tab("/")
   tab.set_storage_full(true)
