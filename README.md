@@ -56,6 +56,7 @@ That the rest of a line's words match its tags, and that a scene reads well both
 - A memory that's told twice is one promise. It's listed from the first night on which the reader hears it.
 - A keepsake makes one round trip. The night that you take it back is, for her, the night that you give it.
 - Tabs share one friendship. A choice in a tab that has fallen behind isn't played, and the tab catches up instead.
+- A save names its scenes, so renaming or removing one makes the saves that have it unreadable. The page warns of an unreadable save, and your first choice replaces it. Its text is kept in the browser's storage, under "friendship.unread".
 - Narration and thoughts aren't spoken, so they differ between the readings.
 
 ## The code

@@ -21,6 +21,11 @@ view Page() {
       if game.has_begun { <Accounts/> }
     </aside>
     <main>
+      if game.is_save_unreadable {
+        <p class="alert warning" role="alert">
+          "The friendship that was saved here can’t be read. Your first choice will begin a new one in its place."
+        </p>
+      }
       if game.has_begun { <Story/> } else { <Welcome/> }
     </main>
     <dialog.ConfirmDialog/>

@@ -8,18 +8,29 @@ import ./scene { Scene }
 data Save { scenes: List<Text> = [] }
 Save is Json
 
+// A save that can't be resumed counts as unreadable, so the slot copies it before replacing it.
+fn read_save(text: Str) -> Save? {
+  found = try json.try_decode<Save>(text)
+  if resume(found.scenes) is none { none } else { found }
+}
+
 // With no night, it's at the latest one.
 data Bookmark { is_in_her_order: Bool = false, night: Night? = none }
 Bookmark is Json
 
 // Tabs share the friendship but each keeps its own place, so the two orders can be read side by
 // side.
-live save = storage.slot("friendship", Save {})
+live save = storage.slot("friendship", Save {}, from_text: read_save)
 live bookmark = storage.slot("bookmark", Bookmark {}, area: :session)
 
-pub live friendship = resume(@save.value.scenes) else first_meeting()
+pub live friendship = match @save.found {
+  some(found) => resume(found.scenes) else panic("only a save that resumes is read")
+  none => first_meeting()
+}
+
 tested claim is_at_rest(@friendship)
 
+pub live is_save_unreadable = @save.is_unreadable
 pub live has_begun = @friendship.steps_taken > 1 or @bookmark.value.night == 1
 pub live is_over = @friendship.next_step() is none
 pub live latest_night = night_of(@friendship.steps_taken - 1)
