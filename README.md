@@ -18,12 +18,12 @@ A `Friendship` always holds one whole story of seven nights, of which you've see
 - **She recalls only nights that are later in your order,** and you mention only earlier ones.
 - **No memory conflicts with another.** One story makes all of them true at once, hers and yours. What she remembers of empty hands or of a keepsake is what really crosses on that night. Nobody remembers two deeds of one night that exclude each other: empty hands and a keepsake, one going up and one coming down, the wool and the pip, a lie and the truth, a lamp kept lit and let go out, or "There you are" and hardly knowing you. That list was written by hand.
 - **Every recollection can be fulfilled when its night comes.** Until the story ends, at least one choice on offer is open, and every open one does all that she has remembered of that step. No memory of a step that's been played is false.
-- **Play never sticks.** An open choice is accepted, and never rewrites what has been played. Working it out always ends, and short of running out of stack or memory it can't panic. A new game, a choice and a save that loads each stop at the very next choice, or at the end.
+- **Play never sticks.** An open choice is accepted, and never rewrites what has been played. Listing the choices, playing one and resuming a save always end, and short of running out of stack or memory they can't panic. A new game, a choice and a save that loads each stop at the very next choice, or at the end.
 - **A barred choice cites no false memory.** If its reason says what you must do instead, or that she remembers it on a later night, she has spoken that memory. That the reason is the real cause is only tested.
 - **Gifts make sense in both directions.** At any moment, you, counting from your start, and she, counting from hers, agree on which keepsakes are on the moon. The page's list for the gap after a night has just those, in either order, and none at either end.
 - **Both readings have exactly the same spoken lines.** Your seven pages are the lines that were played, each once and in its place. Her seven, from your last night to your first, are those in reverse.
 - **The lists of promises are true.** They have each memory that the reader has heard so far, once, in the order of the nights on which they fall due, and nothing else. One that's marked "kept" was done, and one that's marked "tonight" is still to do on that night.
-- **Starting over** happens only after you've confirmed it. This one rests on Stet's experimental model of a page.
+- **"Start over" forgets the friendship only after you've confirmed it.** This one rests on Stet's experimental model of a page. That nothing else loses a save is only tested.
 
 ## Where the proofs stop
 

@@ -35,6 +35,9 @@ pub fn resume(names: [Text]) -> Friendship? {
       and every at in 0..names.size { friendship.plan[at].name == names[at] }
   }
 
+  claim terminates
+  claim never panics except ["deep recursion"]
+
   var told = List<Scene>()
   for name in names { told.push(try script.scene_named(name)) }
   through_greetings(try Friendship.after(Frozen.of(script.scenes), told))
@@ -69,6 +72,10 @@ pub fn offers_for(friendship: Friendship) -> List<Offer> {
   claim if friendship.next_step() is not none {
     any offer in result { offer.obstacle is none }
   }
+
+  // A panic here would blank the choices, which the claim above doesn't rule out.
+  claim terminates
+  claim never panics except ["deep recursion"]
 
   // An offer is open just when its scene is accepted, and nothing that's accepted is hidden.
   claim every offer in result { (offer.obstacle is none) == friendship.accepts(offer.scene) }
