@@ -39,7 +39,7 @@ A `Friendship` always holds one whole story of seven nights, of which you've see
 ## What's only tested
 
 - The script has a whole story in it, and every scene can be reached.
-- A choice is barred only when the story couldn't be finished, and its reason is the real cause. The offers are compared with a brute-force model at every combination of step, promises owed and keepsakes crossed that a player can reach, about 27,000 in all. Games that differ only in other ways are tried once.
+- A choice is barred only when the story couldn't be finished, and its reason is the real cause. The offers are compared with a brute-force model at every combination of step, promises owed and their order, keepsakes crossed and things that you could yet mention that a player can reach, about 45,000 in all. Games that differ only in other ways are tried once.
 - The page draws what the rules say: lines, speakers, promises, choices, reasons, the chart and what's on the moon. It's read back after every choice and on every night of both readings, in games that between them play every scene.
 - A night that either of you names is the one in the line's tag, each memory has a telltale word of its deed, and each gift has all the tags that it should.
 - Which lines hurt, and that none hurts both friends.

@@ -75,14 +75,28 @@ test "a choice is refused only if there's no way to finish the story" {
   }
 }
 
-// What can come next depends on how far a game has got, what you still owe and which keepsakes have
-// crossed. The billions of games pass through few enough such situations to try them all.
+// What can come next depends on how far a game has got, what you still owe and in what order she
+// said it, which keepsakes have crossed, and what you could yet mention. The billions of games pass
+// through few enough such situations to try them all.
 fn situation_of(told: [Scene]) -> List<Text> {
   owed = model.recollections(told).filter(memory => memory.step() >= told.size)
-  facts = owed.map(memory => "{memory.night} {memory.deed.name}")
-    + told.filter(scene => scene.crossing is not none).map(scene => scene.name)
-  Set.of(facts + ["{told.size}"]).keys().sorted()
+  crossed = told.filter(scene => scene.crossing is not none).map(scene => scene.name).sorted()
+  mentionable = mentions.filter(((said_at, memory)) => {
+    memory.step() < told.size <= said_at and told[memory.step()].shows(:her, memory.deed)
+  })
+
+  ["{told.size}"]
+    + crossed
+    + (owed + mentionable.map(it => it.1)).map(memory => "{memory.night} {memory.deed.name}")
 }
+
+// Each memory of yours, with the step at which you can speak of it.
+const mentions: List<(Int, Memory)> = List
+  .filled_by(step_count, step => {
+    lines = script.scenes.filter(scene => scene.fits(step)).flat_map(scene => scene.lines)
+    lines.filter(line => line.speaker == :you).filter_map(line => line.memory).map(it => (step, it))
+  })
+  .flatten()
 
 // Checks the offers here, and in each situation that they lead to and that hasn't been seen.
 fn explore(friendship: Friendship, gift_lists: [List<Int>], edit seen: Set<List<Text>>) {
@@ -129,8 +143,8 @@ test "in every situation, the model's choices are open, and the rest are barred 
   var seen = Set<List<Text>>()
   explore(first_meeting(), model.all_gift_lists([]), edit seen)
 
-  // There are about 27,000 today. Far fewer would mean that the search had stopped short.
-  expect seen.size > 20_000
+  // There are about 45,000 today. Far fewer would mean that the search had stopped short.
+  expect seen.size > 40_000
 }
 
 test "a question whose only answer would contradict her isn't blamed on the keepsakes" {
