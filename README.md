@@ -11,6 +11,11 @@ The game is saved in your browser as you go. It's written in Stet, whose pages a
     stet prove
     stet release        # writes the site to site/dist
 
+## Questions for the owner
+
+- **Should "I wanted a lie, and you told me the truth" leave just one confession open?** Today it leaves two on your fifth night. She asks for a lie in only one of them, and "At fifty, you had never been so happy" counts too. Barring that one would fit her words better, and take away a choice.
+- **Must saved games outlast changes to the script?** Today a renamed scene makes a save unreadable, with a warning. Answers are saved by number, so reordering a question's answers can change what she said in a saved game, with none. Keeping old saves would mean fixing the names for good.
+
 ## The rules, and what's proved
 
 A `Friendship` always holds one whole story of seven nights, of which you've seen only the start. When you choose something else, a planner looks for a new story that includes it. The planner isn't trusted: its story is checked each time, and the choice is barred unless the check passes. It's proved that no friendship can exist without such a story, made of the script's scenes, and that the rules below hold.
@@ -44,7 +49,7 @@ A `Friendship` always holds one whole story of seven nights, of which you've see
 - A night that either of you names is the one in the line's tag, each memory has a telltale word of its deed, and each gift has all the tags that it should.
 - Which lines hurt, and that none hurts both friends.
 - No button works while it's still invisible. Page tests skip animations, so the scripts in test/ step through them in Chromium.
-- Saving, reloading, two tabs, a damaged save, double clicks and a phone's width.
+- Saving, reloading, two tabs, a tab that has fallen behind, a damaged save, double clicks and a phone's width.
 
 That the rest of a line's words match its tags, and that a scene reads well both ways, has only been checked by reading. The scenery has only been looked at.
 
