@@ -11,10 +11,33 @@ The game is saved in your browser as you go. It's written in Stet, whose pages a
     stet prove
     stet release        # writes the site to site/dist
 
-## Questions for the owner
+## The shelf, going back and sending
 
-- **Should "I wanted a lie, and you told me the truth" leave just one confession open?** Today it leaves two on your fifth night. She asks for a lie in only one of them, and "At fifty, you had never been so happy" counts too. Barring that one would fit her words better, and take away a choice.
-- **Must saved games outlast changes to the script?** Today a renamed scene makes a save unreadable, with a warning. Answers are saved by number, so reordering a question's answers can change what she said in a saved game, with none. Keeping old saves would mean fixing the names for good.
+These must always hold:
+
+- Nothing that you do in one friendship changes another, and none is lost unless you confirm forgetting it.
+- Every friendship on show keeps all of the story's rules, whether it was played, branched or sent.
+- A link shows exactly the lines that its sender saw, in both orders.
+- Adding or reordering answers or scenes never changes or loses a save or a link. So a scene keeps its name for good, and an answer its number.
+
+**The shelf** keeps up to twelve friendships, which can be opened, renamed or forgotten. One joins it at its first new choice, as "Friendship 1", "Friendship 2" and so on, and no number is reused. A save from before there was a shelf is "Friendship 1".
+
+- A name has 1 to 40 characters after trimming, counted as a reader sees them. Two friendships may share one.
+- With twelve on the shelf, "Begin another" and "Keep it" are refused at once. You can still go back and look, and it's the choice that's refused.
+- An unreadable friendship takes up a place, and can only be forgotten.
+
+**Going back.** In your order, "Choose differently" shows the story as it was just before a choice, unless no other was open.
+
+- Any choice there begins a new friendship, even the one that you made before.
+- A choice is marked "Tried" if a friendship on the shelf made it on that night, whatever she answered, and even if it's barred now.
+
+**Sending.** "Copy link" puts a finished story, without its name, after the `#` of the site's address. Opening it leaves the shelf alone until you press "Keep it", which opens the shelf's own if one has the very same story.
+
+**Tabs and trouble.** Each tab keeps its own friendship and place, and tabs on the same one stay in step.
+
+- A new tab opens the friendship in which a choice was last made, or the shelf if that one has been forgotten.
+- A choice in a tab that has fallen behind isn't played, and the tab catches up instead. Nor does such a tab forget a friendship that has changed since it was listed.
+- If saving fails, the page says so, play goes on, and everything is saved once it can be. If another tab has taken that friendship a different way meanwhile, or has used its number, this tab's becomes a new friendship. If there's no room for that, it stays unsaved until there is.
 
 ## The rules, and what's proved
 
@@ -60,8 +83,7 @@ That the rest of a line's words match its tags, and that a scene reads well both
 - If her first answer to a question would conflict with something, she recalls something else.
 - A memory that's told twice is one promise. It's listed from the first night on which the reader hears it.
 - A keepsake makes one round trip. The night that you take it back is, for her, the night that you give it.
-- Tabs share one friendship. A choice in a tab that has fallen behind isn't played, and the tab catches up instead.
-- A save names its scenes, so renaming or removing one makes the saves that have it unreadable. The page warns of an unreadable save, and your first choice replaces it. Its text is kept in the browser's storage, under "friendship.unread".
+- Both truthful confessions keep "I wanted a lie, and you told me the truth", since she can want a lie without asking for one.
 - Narration and thoughts aren't spoken, so they differ between the readings.
 
 ## The code
