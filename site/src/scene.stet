@@ -28,6 +28,11 @@ pub fn Line.hurts(self, person: Person, thought: Str) -> Line {
   Line { ..self, ache: Ache { person, thought } }
 }
 
+// An answer's number goes in its scene's name, so it keeps that wherever it's moved in the script.
+pub data Answer { number: Int, line: Line }
+
+pub fn Line.numbered(self, number: Int) -> Answer { Answer { number, line: self } }
+
 pub type Keepsake = scarf | tree | cup | candle
 
 // The way that a keepsake goes in your order: up to the moon, or down to the tower.
@@ -35,7 +40,7 @@ pub type Way = up | down
 pub data Crossing { keepsake: Keepsake, way: Way }
 
 pub data Scene {
-  // Saved games refer to a scene by its name.
+  // Saves and links refer to a scene by its name, so that must never change.
   name: Text,
   // A scene that has no night of its own can be played on any.
   night: Night?,

@@ -30,7 +30,7 @@ const questions: List<Scene> = [
     "again",
     you("Will I see you again?")
       .hurts(:her, "You will. Six times. Don’t ask it the other way round."),
-    [eve("On your fourth night, you danced with me.").recalls(4, :dance)],
+    [eve("On your fourth night, you danced with me.").recalls(4, :dance).numbered(1)],
     [you("I don’t dance."), eve("You have a dancer’s feet.")],
   ),
   question(
@@ -39,7 +39,8 @@ const questions: List<Scene> = [
     you("Why are you looking at me like that?"),
     [
       eve("On your last night, you gave me a pear pip. It was my first present.")
-        .recalls(7, :take_pip),
+        .recalls(7, :take_pip)
+        .numbered(1),
     ],
     [
       you("I think you have the wrong person.").hurts(:her, "I have only ever had the one."),
@@ -50,7 +51,11 @@ const questions: List<Scene> = [
     1,
     "friends",
     you("Are we friends, where you come from?").hurts(:her, "Where I come from is you."),
-    [eve("On your fifth night, you lied to me, and I lived on it for years.").recalls(5, :lie)],
+    [
+      eve("On your fifth night, you lied to me, and I lived on it for years.")
+        .recalls(5, :lie)
+        .numbered(1),
+    ],
     [you("I never tell lies."), eve("You have such an honest face.")],
   ),
 ].flatten()

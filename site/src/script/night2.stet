@@ -28,9 +28,11 @@ const questions: List<Scene> = [
       .hurts(:her, "I miss that person so much, and you’re standing in the way."),
     [
       eve("On your fifth night, I wanted a lie, and you told me the truth.")
-        .recalls(5, :tell_truth),
+        .recalls(5, :tell_truth)
+        .numbered(1),
       eve("On your sixth night, you were frightened, and you let me see it.")
-        .recalls(6, :show_fear),
+        .recalls(6, :show_fear)
+        .numbered(2),
     ],
     [you("I’m not as brave as you think."), eve("You’re the bravest person I know.")],
   ),
@@ -41,7 +43,8 @@ const questions: List<Scene> = [
       .hurts(:her, "Someone like me. I’ve become a kind of person."),
     [
       eve("On your sixth night, you gave me a ball of wool. I had never owned anything red.")
-        .recalls(6, :take_wool),
+        .recalls(6, :take_wool)
+        .numbered(1),
     ],
     [you("I’m hopeless at presents."), eve("You have a way of knowing what I need.")],
   ),
@@ -51,7 +54,8 @@ const questions: List<Scene> = [
     you("Do we ever quarrel?"),
     [
       eve("On your third night, you blamed me for something, and you were right.")
-        .recalls(3, :blame),
+        .recalls(3, :blame)
+        .numbered(1),
     ],
     [
       you("I can’t imagine you doing any harm.").hurts(:her, "I’m three sentences away from it."),

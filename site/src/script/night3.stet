@@ -27,9 +27,11 @@ const questions: List<Scene> = [
       .hurts(:her, "You have the fireflies still to come. I’ve had mine."),
     [
       eve("On your fourth night, I handed you a keepsake, and you glowed like a stove.")
-        .recalls(4, :hand_up),
+        .recalls(4, :hand_up)
+        .numbered(1),
       eve("On your fourth night, you told me what I am to you, and you shone.")
-        .recalls(4, :show_devotion),
+        .recalls(4, :show_devotion)
+        .numbered(2),
     ],
     [you("I can’t imagine being warm."), eve("It won’t always be winter.")],
   ),
@@ -39,9 +41,11 @@ const questions: List<Scene> = [
     you("Am I going to lose you too?"),
     [
       eve("On your last night, you came with empty hands, and stayed till dawn.")
-        .recalls(7, :bring_nothing),
+        .recalls(7, :bring_nothing)
+        .numbered(1),
       eve("On your last night, you said goodbye so gently that I took it for hello.")
-        .recalls(7, :say_goodbye),
+        .recalls(7, :say_goodbye)
+        .numbered(2),
     ],
     [
       you("Everybody leaves in the end.").hurts(:her, "Some of them leave in the beginning."),
@@ -54,8 +58,11 @@ const questions: List<Scene> = [
     you("What use am I to anyone?"),
     [
       eve("On your fifth night, you let me scream at you, and you stayed.")
-        .recalls(5, :bear_her_anger),
-      eve("On your fifth night, I was past comforting, and you tried anyway.").recalls(5, :comfort),
+        .recalls(5, :bear_her_anger)
+        .numbered(1),
+      eve("On your fifth night, I was past comforting, and you tried anyway.")
+        .recalls(5, :comfort)
+        .numbered(2),
     ],
     [
       you("I’ll never be able to repay this.").hurts(:her, "This is the repayment."),

@@ -25,7 +25,11 @@ const questions: List<Scene> = [
     4,
     "worst",
     you("What’s the worst that’s still to come?"),
-    [eve("On your fifth night, you told me how it ends for me.").recalls(5, :tell_ending)],
+    [
+      eve("On your fifth night, you told me how it ends for me.")
+        .recalls(5, :tell_ending)
+        .numbered(1),
+    ],
     [
       you("We could just not talk about it.")
         .hurts(:her, "You glance down at the churchyard. So that’s mine."),
@@ -37,9 +41,12 @@ const questions: List<Scene> = [
     "begin",
     you("How does it begin, for you?"),
     [
-      eve("On your last night, a stranger put a present in my hands.").recalls(7, :take_back),
+      eve("On your last night, a stranger put a present in my hands.")
+        .recalls(7, :take_back)
+        .numbered(1),
       eve("On your last night, a stranger asked how I was. Nobody ever had.")
-        .recalls(7, :ask_after_her),
+        .recalls(7, :ask_after_her)
+        .numbered(2),
     ],
     [
       you("I wish I could see your half.").hurts(:you, "You will. You’re the stranger."),
@@ -51,9 +58,12 @@ const questions: List<Scene> = [
     "best",
     you("Is this the best it gets?"),
     [
-      eve("On your sixth night, you taught me a tune. That comes close.").recalls(6, :teach_tune),
+      eve("On your sixth night, you taught me a tune. That comes close.")
+        .recalls(6, :teach_tune)
+        .numbered(1),
       eve("On your sixth night, you had my words by heart. That comes close.")
-        .recalls(6, :quote_her),
+        .recalls(6, :quote_her)
+        .numbered(2),
     ],
     [
       you("Nothing could come near tonight.")

@@ -26,7 +26,8 @@ const questions: List<Scene> = [
     you("What have I done to you?"),
     [
       eve("On your sixth night, you told me my own words before I’d thought of them.")
-        .recalls(6, :quote_her),
+        .recalls(6, :quote_her)
+        .numbered(1),
     ],
     [
       you("I never meant to trap you."),
@@ -40,7 +41,8 @@ const questions: List<Scene> = [
     you("Would you rather we had never met?"),
     [
       eve("On your last night, you said goodbye, and let me think it was hello.")
-        .recalls(7, :say_goodbye),
+        .recalls(7, :say_goodbye)
+        .numbered(1),
     ],
     [
       you("I only want to spare you."),
@@ -54,7 +56,8 @@ const questions: List<Scene> = [
     you("Is there anything you’re glad of?"),
     [
       eve("On your sixth night, you asked about me, and waited for the answer.")
-        .recalls(6, :ask_after_her),
+        .recalls(6, :ask_after_her)
+        .numbered(1),
     ],
     [
       you("I’m not much good to you.")

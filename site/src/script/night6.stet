@@ -26,7 +26,8 @@ const questions: List<Scene> = [
     [
       eve("Only since your last night, when you asked me how I was.")
         .recalls(7, :ask_after_her)
-        .hurts(:you, "So she was perfectly all right, until you."),
+        .hurts(:you, "So she was perfectly all right, until you.")
+        .numbered(1),
     ],
     [you("Are you ever happy up there?"), eve("It’s very quiet, on a moon.")],
   ),
@@ -36,9 +37,11 @@ const questions: List<Scene> = [
     you("How have you been? What’s on your mind?").does([:ask_after_her]),
     [
       eve("That present, on your last night. I keep wondering what you meant by it.")
-        .recalls(7, :take_back),
+        .recalls(7, :take_back)
+        .numbered(1),
       eve("You had empty hands on your last night, and still I went off with something.")
-        .recalls(7, :bring_nothing),
+        .recalls(7, :bring_nothing)
+        .numbered(2),
     ],
     [
       you("You look puzzled."),
@@ -50,7 +53,11 @@ const questions: List<Scene> = [
     "end",
     you("Do I manage it well, at the end?")
       .hurts(:her, "The end of what? And then I see, and I say something stupid."),
-    [eve("On your last night, you spoke as if you owed me something.").recalls(7, :repay)],
+    [
+      eve("On your last night, you spoke as if you owed me something.")
+        .recalls(7, :repay)
+        .numbered(1),
+    ],
     [
       you("I don’t know how I’ll find the words."),
       eve("You look like someone rehearsing a speech."),

@@ -31,14 +31,14 @@ const questions: List<Scene> = [
     7,
     "remember",
     you("Do you remember me at all?").hurts(:her, "I try. I actually try, you want it so much."),
-    [eve("Not yet.").hurts(:you, "You knew. You had to ask.")],
+    [eve("Not yet.").hurts(:you, "You knew. You had to ask.").numbered(1)],
     [you("Is it time for you to go?"), eve("The sky is turning.")],
   ),
   question(
     7,
     "frightened",
     you("How are you? Are you frightened?").does([:ask_after_her]),
-    [eve("A little. It’s all so new.")],
+    [eve("A little. It’s all so new.").numbered(1)],
     [
       you("Are you looking forward to it?"),
       eve("I have sixty years of sky ahead of me.")
@@ -49,7 +49,7 @@ const questions: List<Scene> = [
     7,
     "need",
     you("How are you settling in? Have you all that you need?").does([:ask_after_her]),
-    [eve("I have a lamp and a moon. What else is there?")],
+    [eve("I have a lamp and a moon. What else is there?").numbered(1)],
     [
       you("You might want a friend, some day.")
         .hurts(:her, "I hadn’t known that anything was missing."),

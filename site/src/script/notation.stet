@@ -1,7 +1,7 @@
 // The notation that the script is written in. She hears each scene from its last line to its
 // first, so read a new scene both ways before you add it.
 import ../nights { Night }
-import ../scene { Ache, Crossing, Keepsake, Line, Memory, Scene, Way }
+import ../scene { Ache, Answer, Crossing, Keepsake, Line, Memory, Scene, Way }
 
 pub fn you(words: Str) -> Line { Line { speaker: :you, words } }
 
@@ -15,20 +15,20 @@ pub fn parting(night: Night, lines: [Line]) -> Scene {
   Scene { name: "{night} parting", night, beat: :part, lines }
 }
 
-// There's a scene for each answer, and she gives the first that conflicts with nothing.
+// There's a scene for each answer, and she gives the first in the list that conflicts with nothing.
 pub fn question(
   night: Night,
   name: Str,
   asked: Line,
-  answers: [Line],
+  answers: [Answer],
   rest: [Line],
 ) -> List<Scene> {
-  List.filled_by(answers.size, index => Scene {
-    name: "{night} ask {name} {index + 1}",
+  answers.map(it => Scene {
+    name: "{night} ask {name} {it.number}",
     night,
     beat: :ask,
     prompt: asked.words,
-    lines: [asked, answers[index]] + rest,
+    lines: [asked, it.line] + rest,
   })
 }
 
@@ -44,4 +44,12 @@ pub fn handover(keepsake: Keepsake, way: Way, prompt: Str, lines: [Line]) -> Sce
 
 pub fn confession(night: Night, name: Str, lines: [Line]) -> Scene {
   Scene { name: "{night} confess {name}", night, beat: :confess, prompt: lines[0].words, lines }
+}
+
+test "an answer keeps its name when others are added or moved" {
+  (yes, no, maybe) = (eve("Yes.").numbered(1), eve("No.").numbered(2), eve("Maybe.").numbered(3))
+  before = question(1, "well", you("Well?"), [yes, no], [])
+  after = question(1, "well", you("Well?"), [maybe, no, yes], [])
+  expect after.map(scene => scene.name) == ["1 ask well 3", "1 ask well 2", "1 ask well 1"]
+  expect before.all(scene => after.has(scene))
 }
