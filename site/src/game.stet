@@ -4,9 +4,7 @@ import storage
 import ./nights { Night, Person, night_of }
 import ./offers { choose, first_meeting, is_at_rest, resume }
 import ./scene { Scene }
-
-data Save { scenes: List<Text> = [] }
-Save is Json
+import ./shelf { Save }
 
 // A save that can't be resumed counts as unreadable, so the slot copies it before replacing it.
 fn read_save(text: Str) -> Save? {

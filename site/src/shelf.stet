@@ -1,0 +1,96 @@
+// The friendships that a browser keeps, each under a number of its own.
+import json { Json }
+import unicode
+import ./friendship { Friendship }
+import ./nights { Night }
+import ./offers { resume }
+
+pub const capacity = 12
+
+// One that has never been renamed is called by its number.
+pub data Save { scenes: List<Text> = [], name: Text? = none, branched_on: Night? = none }
+pub Save is Json { is_saved = true }
+
+// This is none if the save is unreadable.
+pub fn Save.friendship(self) -> Friendship? {
+  if @scenes.is_empty() { none } else { resume(@scenes) }
+}
+
+pub fn Save.title(self, number: Int) -> Text { @name else "Friendship {number}" }
+
+pub type Name = Text where 1 <= unicode.grapheme_count(it) <= 40
+
+pub fn name_from(typed: Str) -> Name? { Name.of(unicode.trim(typed)) }
+
+pub type Shelf { pub readonly saves: Map<Int, Save>, pub readonly last_number: Int }
+  // A number that has ever been in use is never handed out again.
+  claim every number, _ in @saves { number <= @last_number }
+  claim every method { @last_number >= old @last_number }
+
+pub fn Shelf.new(take saves: Map<Int, Save>, counted: Int) -> Shelf {
+  claim result.saves == old saves and result.last_number >= counted
+
+  last_number = max(counted, saves.keys().max() else 0)
+  Shelf { saves, last_number }
+}
+
+pub fn Shelf.is_full(self) -> Bool { @saves.size >= capacity }
+
+spec fn differs_only_at(was: Shelf, now: Shelf, number: Int) -> Bool {
+  every other: Int {
+    other == number or now.saves.get(other) == was.saves.get(other)
+  }
+}
+
+// Returns the new friendship's number, or none if there's no room.
+pub fn Shelf.add(edit self, take save: Save) -> Int? {
+  claim (result is none) == (old @saves.size >= 12)
+  claim match result {
+    some(number) => number == old @last_number + 1
+      and @saves.get(number) == old save
+      and differs_only_at(old self, self, number)
+    none => identical(self, old self)
+  }
+
+  if @is_full() { return none }
+  @last_number += 1
+  @saves[@last_number] = save
+  @last_number
+}
+
+// The next three are told the save as it was shown, since another tab may have changed it.
+pub fn Shelf.play_on(edit self, number: Int, shown: Save, scenes: [Text]) -> Bool {
+  spec was = old @saves.get(number)
+  claim differs_only_at(old self, self, number)
+  claim result == (was?.scenes == shown.scenes and scenes.starts_with(shown.scenes))
+  claim if not result { identical(self, old self) }
+  claim if result and was is some(save) { @saves.get(number) == Save { ..save, scenes } }
+
+  edit save = @saves.get(number) else return false
+  if save.scenes != shown.scenes or not scenes.starts_with(save.scenes) { return false }
+  save.scenes = scenes
+  true
+}
+
+pub fn Shelf.rename(edit self, number: Int, shown: Save, name: Name) -> Bool {
+  spec was = old @saves.get(number)
+  claim differs_only_at(old self, self, number)
+  claim result == (was is some(save) and save.scenes.starts_with(shown.scenes))
+  claim if not result { identical(self, old self) }
+  claim if result and was is some(save) { @saves.get(number) == Save { ..save, name } }
+
+  edit save = @saves.get(number) else return false
+  if not save.scenes.starts_with(shown.scenes) { return false }
+  save.name = name
+  true
+}
+
+pub fn Shelf.forget(edit self, number: Int, shown: Save) -> Bool {
+  claim differs_only_at(old self, self, number)
+  claim result == (old @saves.get(number) == shown)
+  claim if result { not @saves.has(number) } else { identical(self, old self) }
+
+  if @saves.get(number) != shown { return false }
+  _ = @saves.swap_remove(number)
+  true
+}

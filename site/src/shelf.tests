@@ -1,0 +1,52 @@
+fn saved(scenes: [Text]) -> Save { Save { scenes } }
+
+fn shelf_of(count: Int) -> Shelf {
+  var shelf = Shelf(Map(), 0)
+  for number in 1..=count { expect shelf.add(saved(["a", "{number}"])) == number }
+  shelf
+}
+
+test "a thirteenth is refused, and a forgotten one's number isn't reused" {
+  var shelf = shelf_of(12)
+  expect shelf.add(saved(["b"])) is none and shelf == shelf_of(12)
+  expect shelf.forget(12, saved(["a", "12"]))
+  expect shelf.add(saved(["b"])) == 13 and shelf.saves.get(13)?.title(13) == "Friendship 13"
+}
+
+test "numbers go on from the highest in use, if the count has been lost" {
+  var shelf = Shelf(Map.of([5, 2], number => (number, saved(["a"]))), 0)
+  expect shelf.add(saved(["b"])) == 6
+}
+
+test "a story is only ever added to, and only as it was shown" {
+  var shelf = shelf_of(1)
+  expect not shelf.play_on(1, saved(["a"]), ["a", "1", "c"])
+  expect not shelf.play_on(1, saved(["a", "1"]), ["a", "b", "c"])
+  expect not shelf.play_on(2, saved(["a", "1"]), ["a", "1", "c"])
+  expect shelf == shelf_of(1)
+  expect shelf.play_on(1, saved(["a", "1"]), ["a", "1", "c"])
+  expect not shelf.forget(1, saved(["a", "1"]))
+}
+
+test "a new name and a new choice don't undo each other" {
+  var shelf = shelf_of(1)
+  shown = saved(["a", "1"])
+  expect shelf.rename(1, shown, "First") and shelf.play_on(1, shown, ["a", "1", "c"])
+  expect shelf.saves.get(1)?.name == "First" and shelf.rename(1, shown, "Second")
+  expect shelf.saves.get(1) == Save { scenes: ["a", "1", "c"], name: "Second" }
+}
+
+test "a name has 1 to 40 characters after trimming" {
+  expect name_from("  The red scarf  ") == "The red scarf"
+  expect name_from(each("", "   ", "\u{a0}\u{3000}\t")) is none
+  letter = each("x", "é", "e\u{301}", "🧣")
+  expect name_from(letter) == letter
+  expect name_from(" {letter.repeat(40)} ") == letter.repeat(40)
+  expect name_from(letter.repeat(41)) is none
+}
+
+test "a save is unreadable if it's empty, names an unknown scene or breaks a rule" {
+  expect saved(["1 arrival", "1 ask again 1"]).friendship()?.steps_taken == 2
+  expect saved([]).friendship() is none and saved(["1 arrival", "nonsense"]).friendship() is none
+  expect saved(["1 arrival", "1 ask again 1", "cup down"]).friendship() is none
+}
