@@ -1,0 +1,50 @@
+// Each letter stands for a scene.
+fn story(letters: Str, name: Text? = none) -> Save {
+  Save { scenes: List.filled_by(letters.size, at => "{Char(letters[at])}"), name }
+}
+
+fn shelf(saves: [(Int, Save)], counted: Int = 0) -> Shelf {
+  Shelf(Map.of(saves, it => it), counted)
+}
+
+// Merges two tabs' changes to a lone friendship that was "ab".
+fn merged(mine: Save, theirs: Save) -> Merged {
+  merge(shelf([(1, story("ab"))]), shelf([(1, mine)]), shelf([(1, theirs)]))
+}
+
+test "a tab that has nothing unsaved takes the shelf as it finds it" {
+  was = shelf([(1, story("a")), (2, story("b"))])
+  theirs = shelf([(1, story("ac", name: "Mine")), (4, story("d"))], counted: 5)
+  expect merge(was, was, theirs) == Merged { shelf: theirs, moved: Map() }
+}
+
+test "the longer story and the new name are both kept, whichever tab has them" {
+  expected = shelf([(1, story("abc", name: "New"))])
+  (played, renamed) = (story("abc"), story("ab", name: "New"))
+  expect merged(played, renamed).shelf == expected and merged(renamed, played).shelf == expected
+  expect merged(story("abcd"), story("abc")).shelf == shelf([(1, story("abcd"))])
+  expect merged(story("abc"), story("abcd")).shelf == shelf([(1, story("abcd"))])
+}
+
+test "a story that has gone another way, or been damaged, is left alone and this tab's moves" {
+  theirs = story(each("abd", ""))
+  result = merged(story("abc"), theirs)
+  expect result.shelf == shelf([(1, theirs), (2, story("abc"))]) and result.moved.get(1) == 2
+}
+
+test "unsaved choices don't bring back a friendship that has been forgotten" {
+  gone = shelf([], counted: 1)
+  expect merge(shelf([(1, story("a"))]), shelf([(1, story("ab"))]), gone).shelf == gone
+}
+
+test "a new friendship keeps its number unless another tab has used that" {
+  (empty, mine) = (shelf([]), shelf([(1, story("a"))]))
+  expect merge(empty, mine, empty).shelf == mine
+  expect merge(empty, mine, shelf([(1, story("ab"))])).shelf
+    == shelf([(1, story("ab")), (2, story("a"))])
+  expect merge(empty, mine, shelf([], counted: 1)).shelf == shelf([(2, story("a"))])
+
+  // Here this tab had saved the count, so the number is its own.
+  expect merge(shelf([], counted: 1), mine, shelf([(2, story("b"))])).shelf
+    == shelf([(1, story("a")), (2, story("b"))])
+}
