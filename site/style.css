@@ -26,6 +26,9 @@ body { background: var(--paper); color: var(--ink); transition: background 1.2s 
 
 .eyebrow { margin: 0; color: var(--soft); font: 600 .72rem/1.4 var(--font-sans); letter-spacing: .14em; text-transform: uppercase }
 
+/* The choices are far down the page, so this warning stays in sight. */
+.unsaved { position: sticky; top: .5rem; z-index: 1; margin: 0 0 1rem; font: .85rem/1.4 var(--font-sans) }
+
 [role=tablist] { margin-bottom: .8rem; font-family: var(--font-sans) }
 
 .onward { height: auto; padding: .7rem 1.6rem; border: 0; border-radius: 2rem; background: var(--voice, var(--yours)); color: var(--paper); font: 600 1.1rem var(--font-story) }

@@ -5,12 +5,11 @@ import ./loans { aloft_after }
 import ./nights { Person }
 import ./picture/sky { Sky }
 import ./views/accounts { Accounts }
+import ./views/bar { Bar }
+import ./views/bookshelf { Bookshelf }
 import ./views/chapter { Chapter }
 import ./views/contents { Contents }
 import ./views/welcome { Welcome }
-
-// A friendship can't be got back, so no button forgets one without asking.
-claim before game.start_over() { dialog.confirm returned true }
 
 view Page() {
   live aloft = aloft_after(game.friendship.told(), game.reader, game.night)
@@ -18,15 +17,16 @@ view Page() {
   <div class="book" class.dark={game.reader == :you} class.light={game.reader == :her}>
     <aside>
       <Sky night={game.night} reader={game.reader} aloft={@aloft}/>
-      if game.has_begun { <Accounts/> }
+      if game.has_begun and not game.is_at_shelf { <Accounts/> }
     </aside>
     <main>
-      if game.is_save_unreadable {
-        <p class="alert warning" role="alert">
-          "The friendship that was saved here can’t be read. Your first choice will begin a new one in its place."
+      <Bar/>
+      if not game.is_saved {
+        <p class="alert warning unsaved" role="alert">
+          "This isn’t being saved. You can play on, but what’s new may be lost if you leave the page."
         </p>
       }
-      if game.has_begun { <Story/> } else { <Welcome/> }
+      if game.is_at_shelf { <Bookshelf/> } else if game.has_begun { <Story/> } else { <Welcome/> }
     </main>
     <dialog.ConfirmDialog/>
   </div>

@@ -1,4 +1,4 @@
-import test_tabs { BrowserTab, css, wait }
+import test_tabs { BrowserTab, css, open_blank_tab, wait }
 import ./page_steps { begin, pick, play_to_the_end, play_until }
 
 with test_tabs
@@ -86,14 +86,14 @@ test "choices that would break a promise or strand a keepsake are barred, with t
 }
 
 test "a question that would contradict her is barred, and says so" {
-  tab = begin()
+  tab = open_blank_tab()
   names = [
     "1 arrival", "1 ask again 1", "1 give handshake", "1 confess heights", "1 parting",
     "2 arrival", "2 ask old 1", "2 give joke", "2 confess name", "2 parting",
     "3 arrival", "3 ask use 2", "3 give silence", "3 confess coat",
   ]
   tab.store(:local, "friendship", "\{\"scenes\":[\"{names.join(`","`)}\"]}")
-  tab.click("4: your fourth night")
+  tab.visit("/")
   expect tab.texts(css(".choice[disabled] .wording > *")) == [
     "What’s the worst that’s still to come?",
     "That would contradict something that she has remembered.",

@@ -1,58 +1,134 @@
-// The friendship that's being played, and the place in it that's on show.
+// The shelf, the friendship that this tab has open, and the place in it that's on show.
 import json { Json }
 import storage
+import ./merging { merge }
 import ./nights { Night, Person, night_of }
-import ./offers { choose, first_meeting, is_at_rest, resume }
+import ./offers { choose, first_meeting, is_at_rest }
+import ./saves
 import ./scene { Scene }
 import ./shelf { Save }
 
-// A save that can't be resumed counts as unreadable, so the slot copies it before replacing it.
-fn read_save(text: Str) -> Save? {
-  found = try json.try_decode<Save>(text)
-  if resume(found.scenes) is none { none } else { found }
+// What the browser held when this tab last looked, and the same with this tab's unsaved changes.
+var stored = saves.read_shelf()
+pub var shelf = copy @stored
+
+live other_tabs = storage.watch(saves.key_prefix, on.outside_change: sync())
+live last_played = storage.slot("last played", 1, shows_notice: false)
+
+// Takes in other tabs' saves, and saves this one's changes. It comes before each change as well as
+// after, since a tab may not have heard of the others.
+fn sync() {
+  found = saves.read_shelf()
+  merged = merge(@stored, @shelf, found)
+  @stored = saves.write_changes(found, merged.shelf)
+  @shelf = merged.shelf
+  if @source is :shelved(number) and merged.moved.get(number) is some(moved_to) {
+    mark(Bookmark { ..@bookmark, source: :shelved(moved_to) })
+  }
 }
+
+// A friendship is `fresh` until its first choice.
+pub type Source = fresh | shelved(Int)
+pub Source is Json
 
 // With no night, it's at the latest one.
-data Bookmark { is_in_her_order: Bool = false, night: Night? = none }
+data Bookmark {
+  is_in_her_order: Bool = false,
+  night: Night? = none,
+  source: Source? = none,
+  is_at_shelf: Bool = false,
+}
+
 Bookmark is Json
 
-// Tabs share the friendship but each keeps its own place, so the two orders can be read side by
-// side.
-live save = storage.slot("friendship", Save {}, from_text: read_save)
-live bookmark = storage.slot("bookmark", Bookmark {}, area: :session)
+// Each tab keeps its own place, so the two orders can be read side by side.
+live place = storage.slot("bookmark", Bookmark {}, area: :session, shows_notice: false)
+live bookmark = @place.value
 
-pub live friendship = match @save.found {
-  some(found) => resume(found.scenes) else panic("only a save that resumes is read")
-  none => first_meeting()
+fn mark(wanted: Bookmark) { @place.set(wanted) }
+
+// A new tab notes which friendship it opened, so that it keeps that one when others are played.
+var first_source: Source = if @shelf.saves.is_empty() {
+  :fresh
+} else {
+  :shelved(@last_played.value)
 }
+
+task keep_first_source {
+  if @place.value.source is none {
+    @place.set(Bookmark { ..@place.value, source: @first_source })
+  }
+}
+
+pub live source = @bookmark.source else @first_source
+
+pub live number: Int? = match @source {
+  :shelved(number) => number
+  :fresh => none
+}
+
+pub live save: Save? = if @number is some(number) { @shelf.saves.get(number) } else { none }
+
+// This is none if the friendship has been forgotten, or can't be read.
+live opened = match @source {
+  :fresh => some(first_meeting())
+  :shelved(_) => @save?.friendship()
+}
+
+pub live friendship = @opened else first_meeting()
 
 tested claim is_at_rest(@friendship)
 
-pub live is_save_unreadable = @save.is_unreadable
-pub live has_begun = @friendship.steps_taken > 1 or @bookmark.value.night == 1
+pub live has_story = @opened is not none
+pub live is_at_shelf = @bookmark.is_at_shelf or not @has_story
+pub live is_saved = @shelf.saves == @stored.saves and not @place.has_failed
+pub live has_begun = @friendship.steps_taken > 1 or @bookmark.night == 1
 pub live is_over = @friendship.next_step() is none
 pub live latest_night = night_of(@friendship.steps_taken - 1)
-pub live night: Night = min(@bookmark.value.night else @latest_night, @latest_night)
-pub live reader: Person = if @is_over and @bookmark.value.is_in_her_order { :her } else { :you }
+pub live night: Night = min(@bookmark.night else @latest_night, @latest_night)
+pub live reader: Person = if @is_over and @bookmark.is_in_her_order { :her } else { :you }
+
+pub data ShelfIsFull {}
 
 pub fn play(scene: Scene) {
   next = choose(@friendship, scene) else return
+  (scenes, shown) = (next.told().map(told => told.name), copy @save)
 
   // A confession brings on the next night, but the page stays on this one until it's been read.
   turn_to(:you, @night)
+  sync()
+  match @source {
+    :fresh => shelve(Save { scenes })
 
-  // A tab that has missed another's saves drops the choice, and catches up with the newest game.
-  shown = @save.value
-  @save.change(newest => {
-    if newest == shown { newest.scenes = next.told().map(told => told.name) }
-  })
+    // A tab that has missed another's saves drops the choice, now that it has caught up.
+    :shelved(number) => if not @shelf.play_on(number, shown else return, scenes) { return }
+  }
+
+  sync()
+  if @number is some(number) { @last_played.set(number) }
+}
+
+fn shelve(new_save: Save) {
+  added = @shelf.add(new_save) else fail ShelfIsFull {}
+  mark(Bookmark { ..@bookmark, source: :shelved(added) })
 }
 
 pub fn turn_to(person: Person, wanted: Night) {
-  @bookmark.set(Bookmark { is_in_her_order: person == :her, night: wanted })
+  mark(Bookmark { ..@bookmark, is_in_her_order: person == :her, night: wanted })
 }
 
-pub fn start_over() {
-  @save.set(Save {})
-  @bookmark.set(Bookmark {})
+pub fn begin_another() {
+  sync()
+  if @shelf.is_full() { fail ShelfIsFull {} }
+  mark(Bookmark { source: :fresh })
+}
+
+pub fn show_shelf(is_shown: Bool) {
+  sync()
+  mark(Bookmark { ..@bookmark, is_at_shelf: is_shown })
+}
+
+pub fn open(wanted: Int) {
+  if @source != :shelved(wanted) { mark(Bookmark { source: :shelved(wanted) }) }
+  show_shelf(false)
 }

@@ -1,5 +1,5 @@
 import test_tabs { css, open_blank_tab, open_tab, wait }
-import ./page_steps { begin, pick, play_to_the_end, play_until }
+import ./page_steps { begin, listed, not_saved, pick, play_to_the_end, play_until }
 import ./players { played_at_random }
 
 with test_tabs
@@ -20,18 +20,17 @@ test "a reload keeps your place in her reading" {
   expect tab.texts(css("h1")) == ["The arithmetic"]
 }
 
-test "starting over asks first, and then forgets everything" {
+test "beginning another forgets nothing, and adds nothing until its first choice" {
   tab = play_to_the_end()
   tab.click("Her order")
-  tab.click("Start over")
-  tab.click("Keep it")
-  expect tab.texts(css("h1")) == ["A stranger who knows me"]
-  tab.click("Start over")
-  tab.click("Forget her")
+  tab.click("Begin another")
   expect tab.is_visible("Climb the tower")
   tab.reload()
   tab.click("Climb the tower")
   expect tab.texts(css("h1")) == ["A stranger who knows you"] and tab.count(css(".words")) == 6
+  expect listed(tab) == ["Friendship 1: Finished"]
+  pick(tab, "Will I see you again?")
+  expect listed(tab) == ["Friendship 1: Finished", "Friendship 2: Night 1"]
 }
 
 test "two tabs take turns at one friendship" {
@@ -47,10 +46,11 @@ test "a tab that slept through the rest of the game doesn't save over it" {
   finished = play_to_the_end().stored(:local, "friendship")
   tab = open_tab("/", browser: "another")
   tab.click("Climb the tower")
+  pick(tab, "Are we friends, where you come from?")
   tab.hide()
   tab.store(:local, "friendship", finished, is_heard: false)
   tab.show()
-  pick(tab, "Will I see you again?")
+  pick(tab, "Offer her a handshake")
   expect tab.stored(:local, "friendship") == finished and tab.is_visible("Her order")
 }
 
@@ -72,39 +72,45 @@ test "a choice adds to the saved game if that's the one on show, and otherwise s
 
   after = json.decode<Save>(tab.stored(:local, "friendship") else "").scenes
   expect after.starts_with(saved) and (after.size > saved.size) == (shown == saved)
+
+  // A tab that had no friendship begins its own, beside any that has been saved meanwhile.
+  expect (tab.stored(:local, "friendship/2") is not none) == (shown.is_empty() and shown != saved)
   screen = tab.screen()
   tab.reload()
   expect tab.screen() == screen
 }
 
-test "a tab that's in her order follows another that starts over" {
+test "a tab that's in her order stays there when another begins another" {
   first = play_to_the_end()
   first.click("Her order")
+  screen = first.screen()
   second = open_tab("/")
-  second.click("Start over")
-  second.click("Forget her")
-  expect first.is_visible("Climb the tower") and first.count(css(".sky.night-1:not(.turned)")) == 1
+  second.click("Begin another")
+  second.click("Climb the tower")
+  pick(second, "Will I see you again?")
+  first.reload()
+  expect first.screen() == screen
 }
 
-test "a save that's damaged, or that breaks the rules, gives a new game" {
+test "a save that's damaged, or that breaks the rules, doesn't stop a new game" {
   tab = play_until(2)
   tab.store(:local, "friendship", each("][", `{"scenes":["1 arrival","1 ask again 1","cup down"]}`))
   tab.reload()
+  tab.click("Begin another")
   tab.click("Climb the tower")
   expect tab.count(css(".words")) == 6 and tab.is_visible("What do you ask?")
 }
-
-const warning = "The friendship that was saved here can’t be read. Your first choice will begin a new one in its place."
 
 test "a save with a scene that has since been renamed isn't thrown away in silence" {
   tab = play_until(3)
   saved = (tab.stored(:local, "friendship") else "").replace("2 confess smile", "2 confess grin")
   tab.store(:local, "friendship", saved)
   tab.reload()
-  expect tab.is_visible(warning)
+  expect tab.is_visible("Unreadable")
+  tab.click("Begin another")
   tab.click("Climb the tower")
   pick(tab, "Will I see you again?")
-  expect tab.stored(:local, "friendship.unread") == saved
+  expect tab.stored(:local, "friendship") == saved
 }
 
 type Damage = unharmed | renamed | dropped | repeated | cut_short
@@ -121,20 +127,31 @@ fn damaged(take names: List<Text>, damage: Damage, at: Int) -> Text {
   if damage == :cut_short { text.first_bytes(10 + 10 * at) } else { text }
 }
 
-test "any save is either carried on, or replaced after a warning and with a copy kept" {
+test "any save is either carried on, or listed as unreadable and left as it is" {
   set_time_limit(300s)
   (names, damage) = (names_after(16, 0), each(Damage.all))
   saved = damaged(names, damage, each(0, 7, 14))
-  tab = begin()
+  tab = play_until(2)
   tab.store(:local, "friendship", saved)
   if each(false, true) { tab.reload() }
-  expect tab.is_visible(warning) == (damage != :unharmed)
-  if damage == :unharmed { tab.click("4: your fourth night") }
+  expect tab.is_visible("Unreadable") == (damage != :unharmed)
+  if damage == :unharmed {
+    tab.click("4: your fourth night")
+  } else {
+    tab.click("Begin another")
+    tab.click("Climb the tower")
+  }
+
   pick(tab, tab.texts(css(".choice:not([disabled]) .prompt"))[0])
 
-  after = json.decode<Save>(tab.stored(:local, "friendship") else "").scenes
-  expect after.starts_with(names) or tab.stored(:local, "friendship.unread") == saved
-  expect tab.is_visible("What do you give?") and not tab.is_visible(warning)
+  after = tab.stored(:local, "friendship") else ""
+  expect tab.is_visible("What do you give?")
+  if damage == :unharmed {
+    expect json.decode<Save>(after).scenes.starts_with(names)
+    expect listed(tab) == ["Friendship 1: Night 4"]
+  } else {
+    expect after == saved and listed(tab) == ["Friendship 1: Unreadable", "Friendship 2: Night 1"]
+  }
 }
 
 test "the game goes on when nothing can be saved" {
@@ -146,16 +163,17 @@ test "the game goes on when nothing can be saved" {
   }
 
   tab.click("Wait ten years")
-  expect tab.texts(css("h1")) == ["The rain"]
+  expect tab.texts(css("h1")) == ["The rain"] and tab.is_visible(not_saved)
 }
 
 test "if saving stops working part-way, the game goes on, and is all saved once it works again" {
   tab = play_until(2)
   tab.set_storage_full(true)
   for prompt in ["Do we ever quarrel?", "Tell her a joke, backward"] { pick(tab, prompt) }
-  expect tab.is_visible("Your changes couldn't be saved on this device.")
+  expect tab.is_visible(not_saved)
   tab.set_storage_full(false)
   pick(tab, "You called me Noon, that first night. I thought you were mad.")
+  expect not tab.is_visible(not_saved)
   tab.reload()
   expect tab.count(css(".words")) == 19 and tab.is_visible("Wait ten years")
 }

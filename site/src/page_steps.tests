@@ -64,3 +64,16 @@ pub fn play_to_the_end() -> BrowserTab {
   for prompt in prompts[6] { pick(tab, prompt) }
   tab
 }
+
+pub const not_saved =
+  "This isn’t being saved. You can play on, but what’s new may be lost if you leave the page."
+
+// What the shelf lists, as in "Friendship 1: Night 2". The tab is left on the screen that it was
+// on.
+pub fn listed(tab: BrowserTab) -> List<Text> {
+  is_away = tab.is_visible("Shelf")
+  if is_away { tab.click("Shelf") }
+  (names, notes) = (tab.texts(css(".friendship h2")), tab.texts(css(".friendship small")))
+  if is_away { tab.click("Back to the story") }
+  List.filled_by(names.size, at => "{names[at]}: {notes[at]}")
+}

@@ -6,6 +6,7 @@ import ../picture/keepsakes { KeepsakeIcon }
 import ../planner { memories_in }
 import ../scene { Scene }
 import ../wording { counted_by }
+import ./bar
 
 pub view Choices(step: Step) {
   live offers = offers_for(game.friendship)
@@ -31,7 +32,7 @@ pub view Choices(step: Step) {
 }
 
 fn pick(step: Step, scene: Scene) {
-  game.play(scene)
+  game.play(scene) catch game.ShelfIsFull(_) { return bar.explain_full_shelf() }
   Window.focus("step-{step}")
   Window.scroll_to("step-{step}")
 }

@@ -1,5 +1,4 @@
-// The bar above the story, which leads to any night that has been reached.
-import widgets/dialog
+// The row above the story, which leads to any night that has been reached.
 import ../game
 import ../nights { night_count }
 import ../wording { counted_by }
@@ -21,21 +20,5 @@ pub view Contents() {
         </button>
       }
     </nav>
-    <button class="ghost small" on.click={offer_to_start_over()}>"Start over"</button>
   </header>
-}
-
-action offer_to_start_over() {
-  skip if running
-
-  detail = "This friendship will be forgotten, in both directions."
-  if await dialog.confirm(
-    "Be strangers again?",
-    detail: detail,
-    accept: "Forget her",
-    decline: "Keep it",
-    is_destructive: true,
-  ) {
-    game.start_over()
-  }
 }

@@ -8,6 +8,10 @@ pub view Onward(reader: Person, night: Night, children: view()) {
 
 pub fn turn_to(reader: Person, night: Night) {
   game.turn_to(reader, night)
+  go_to_top()
+}
+
+pub fn go_to_top() {
   Window.focus("title")
   Window.scroll("html", 0, 0)
 }
