@@ -4,12 +4,18 @@ import ./game
 import ./loans { aloft_after }
 import ./nights { Person }
 import ./picture/sky { Sky }
+import ./saves
+import ./shelf { Shelf }
 import ./views/accounts { Accounts }
 import ./views/bar { Bar }
 import ./views/bookshelf { Bookshelf }
 import ./views/chapter { Chapter }
 import ./views/contents { Contents }
 import ./views/welcome { Welcome }
+
+// A friendship can't be got back, so no button forgets one without asking.
+claim before saves.erase(_, _) { dialog.confirm(is_destructive: true) returned true }
+claim before Shelf.forget(_, _, _) { dialog.confirm(is_destructive: true) returned true }
 
 view Page() {
   live aloft = aloft_after(game.friendship.told(), game.reader, game.night)

@@ -6,7 +6,7 @@ import ./nights { Night, Person, night_of }
 import ./offers { choose, first_meeting, is_at_rest }
 import ./saves
 import ./scene { Scene }
-import ./shelf { Save }
+import ./shelf { Name, Save }
 
 // What the browser held when this tab last looked, and the same with this tab's unsaved changes.
 var stored = saves.read_shelf()
@@ -131,4 +131,20 @@ pub fn show_shelf(is_shown: Bool) {
 pub fn open(wanted: Int) {
   if @source != :shelved(wanted) { mark(Bookmark { source: :shelved(wanted) }) }
   show_shelf(false)
+}
+
+// These two return false if the friendship is no longer the one that was shown.
+pub fn rename(wanted: Int, shown: Save, name: Name) -> Bool {
+  sync()
+  is_done = @shelf.rename(wanted, shown, name)
+  sync()
+  is_done
+}
+
+pub fn forget(wanted: Int, shown: Save) -> Bool {
+  sync()
+  if not @shelf.forget(wanted, shown) { return false }
+  saves.erase(@stored, wanted)
+  sync()
+  true
 }

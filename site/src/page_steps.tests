@@ -40,6 +40,61 @@ const prompts: List<List<Text>> = [
   ],
 ]
 
+// The game that the shelf's ticket calls the long one, a choice at a time.
+pub const long_game: List<Text> = [
+  "Will I see you again?",
+  "Lend her your red scarf",
+  "I’m frightened of heights.",
+  "Do we ever quarrel?",
+  "Tell her a joke, backward",
+  "The night we met, you smiled. It’s the only reason I came back.",
+  "What use am I to anyone?",
+  "Share a silence with her",
+  "You said I had so much time. You could have warned me.",
+  "How does it begin, for you?",
+  "Give her this dance",
+  "You sat with me in the snow. I’ve loved you ever since.",
+  "Is there anything you’re glad of?",
+  "Give her someone to shout at",
+  "You called your last night lovely. It didn’t hurt you at all.",
+  "Are you lonely up there?",
+  "Teach her a tune",
+  "You called me a goose once. Some days it’s all I can remember.",
+  "How are you? Are you frightened?",
+  "Take back your scarf, as wool",
+  "Last time, you said you hardly knew me. I’d give anything for hardly.",
+]
+
+// Makes these choices, turning the page wherever that's needed to reach the next.
+pub fn play(tab: BrowserTab, choices: [Text]) {
+  for prompt in choices {
+    if tab.count(css(".choice")) == 0 { tab.click(css(".onward")) }
+    pick(tab, prompt)
+  }
+}
+
+// A browser whose shelf has friendships that are this many choices into the long game.
+pub fn with_shelf(lengths: [Int], browser: Str = "tab") -> BrowserTab {
+  tab = open_tab("/", browser: browser)
+  for at, length in lengths {
+    if at > 0 { tab.click("Begin another") }
+    play(tab, long_game[..length])
+  }
+
+  tab
+}
+
+pub fn open(tab: BrowserTab, name: Str) {
+  if tab.is_visible("Shelf") { tab.click("Shelf") }
+  tab.click("Open {name}")
+}
+
+pub fn forget(tab: BrowserTab, name: Str) {
+  if tab.is_visible("Shelf") { tab.click("Shelf") }
+  tab.click("Forget {name}")
+  tab.click("Forget her")
+}
+
 pub fn begin() -> BrowserTab {
   tab = open_tab("/")
   tab.click("Climb the tower")

@@ -42,4 +42,11 @@ pub fn write_changes(stored: Shelf, wanted: Shelf) -> Shelf {
   Shelf(saves, wanted.last_number)
 }
 
+pub fn erase(stored: Shelf, number: Int) {
+  _ = Storage.set(:local, key_of(number), none)
+
+  // The save from before the shelf has a number that may never have been counted.
+  _ = write_count(stored)
+}
+
 fn write_count(shelf: Shelf) -> Bool { Storage.set(:local, count_key, "{shelf.last_number}") }

@@ -8,3 +8,4 @@ ul { margin: 0; padding: 0; list-style: none }
 .about small { color: var(--soft); font: .78rem/1.4 var(--font-sans) }
 .unreadable h2 { color: var(--soft) }
 .unreadable small { color: var(--ache) }
+.problem { flex-basis: 100%; margin: 0; color: var(--ache); font-size: .85rem }

@@ -1,7 +1,8 @@
 // The list of the friendships that this browser keeps.
+import widgets/dialog
 import ../game
 import ../nights { night_of }
-import ../shelf { Save, capacity }
+import ../shelf { Name, Save, capacity, name_from }
 import ./turning { go_to_top }
 
 pub view Bookshelf() {
@@ -24,8 +25,26 @@ pub view Bookshelf() {
 }
 
 view Row(number: Int, save: Save) {
+  var is_renaming = false
+  var was_behind = false
   live friendship = save.friendship()
   live title = save.title(number)
+
+  action offer_to_forget() {
+    skip if running
+
+    shown = copy save
+    if await dialog.confirm(
+      "Forget “{@title}”?",
+      detail: "This friendship will be forgotten, in both directions.",
+      accept: "Forget her",
+      decline: "Keep it",
+      is_destructive: true,
+    ) {
+      @was_behind = not game.forget(number, shown)
+      if not @was_behind { Window.focus("title") }
+    }
+  }
 
   <li class="friendship" class.unreadable={@friendship is none}>
     <div class="about">
@@ -52,6 +71,50 @@ view Row(number: Int, save: Save) {
       >
         "Open"
       </button>
+      <button class="ghost small" aria-label="Rename {@title}" on.click={@is_renaming = true}>
+        "Rename"
+      </button>
+    }
+    <button class="ghost small" aria-label="Forget {@title}" on.click={offer_to_forget()}>
+      "Forget"
+    </button>
+    if @was_behind {
+      <p class="problem" role="alert">"Another tab has just changed this, so it was left alone."</p>
+    }
+    if @is_renaming {
+      <Renaming
+        title={@title}
+        on.rename={@was_behind = not game.rename(number, save, value)}
+        on.close={@is_renaming = false}
+      />
     }
   </li>
+}
+
+view Renaming(title: Str, on.rename: Name, on.close) {
+  var typed: Text = title
+  var is_refused = false
+
+  fn submit() {
+    name = name_from(@typed) else {
+      @is_refused = true
+      return
+    }
+
+    on.rename(name)
+    on.close()
+  }
+
+  <dialog.Dialog aria-label="Rename" on.close={on.close()}>
+    <form on.submit={submit()}>
+      <label>"Name" <input autofocus aria-invalid={@is_refused} value={edit @typed}/></label>
+      if @is_refused {
+        <p class="problem" role="alert">"A name needs 1 to 40 characters."</p>
+      }
+      <footer>
+        <button type="button" on.click={on.close()}>"Cancel"</button>
+        <button class="primary">"Rename"</button>
+      </footer>
+    </form>
+  </dialog.Dialog>
 }
