@@ -1,0 +1,178 @@
+// Several tabs at once, and saving that fails.
+import test_tabs { BrowserTab, css, open_tab, role }
+import ./page_steps { forget, listed, long_game, not_saved, open, pick, play, with_shelf }
+
+with test_tabs
+
+// Takes steps in a tab of a twin browser, and then copies its storage to `tab`'s without a word.
+// That's what a tab finds after it has been frozen while another was in use.
+pub fn behind_its_back(tab: BrowserTab, steps: fn(BrowserTab)) {
+  other = open_tab("/", browser: "twin {Random.below(1_000_000_000)}")
+  copy_storage(tab, other)
+  other.store(:session, "bookmark", none)
+  other.reload()
+  steps(other)
+  copy_storage(other, tab)
+  other.close()
+}
+
+fn copy_storage(from: BrowserTab, to: BrowserTab) {
+  for key in to.stored_keys(:local) + from.stored_keys(:local) {
+    to.store(:local, key, from.stored(:local, key), is_heard: false)
+  }
+}
+
+test "each tab keeps its own friendship and place, and a new one opens the last played" {
+  first = with_shelf([4, 1])
+  second = open_tab("/")
+  open(first, "Friendship 1")
+  play(first, long_game[4..5])
+  first.click("1: your first night")
+  screens = [first.screen(), second.screen()]
+  for tab in [first, second] { tab.reload() }
+  expect [first.screen(), second.screen()] == screens
+  expect second.texts(css(".bar .name")) == ["Friendship 2"]
+  open(second, "Friendship 1")
+  open(second, "Friendship 2")
+  third = open_tab("/")
+  expect third.texts(css(".bar .name")) == ["Friendship 1"]
+  expect third.is_visible("What do you confess?")
+}
+
+test "a new tab shows the shelf if the last played has been forgotten" {
+  forget(with_shelf([1, 1]), "Friendship 2")
+  expect open_tab("/").texts(css(".friendship h2")) == ["Friendship 1"]
+}
+
+test "tabs that don't hear each other choose by turns in two friendships, and lose nothing" {
+  tab = with_shelf([1, 1])
+  for turn in 1..4 {
+    behind_its_back(tab, other => {
+      open(other, "Friendship 1")
+      play(other, long_game[turn..turn + 1])
+    })
+
+    play(tab, long_game[turn..turn + 1])
+  }
+
+  tab.reload()
+  for name in ["Friendship 1", "Friendship 2"] {
+    open(tab, name)
+    expect tab.texts(css("h1, #choose")) == ["The rain", "What do you give?"]
+  }
+}
+
+test "a tab whose friendship was forgotten goes to the shelf, and doesn't bring it back" {
+  tab = with_shelf([1, 1])
+  if each(false, true) {
+    forget(open_tab("/"), "Friendship 2")
+  } else {
+    behind_its_back(tab, other => forget(other, "Friendship 2"))
+    pick(tab, "Lend her your red scarf")
+  }
+
+  expect tab.texts(css("h1, .note"))
+    == ["The shelf", "The friendship that was open has been forgotten."]
+  expect tab.is_focused(css("h1"))
+  tab.reload()
+  expect listed(tab) == ["Friendship 1: Night 1"]
+}
+
+test "a choice in a tab that missed a renaming keeps the new name" {
+  tab = with_shelf([3])
+  behind_its_back(tab, other => {
+    other.click("Shelf")
+    other.click("Rename Friendship 1")
+    other.type("Name", "Hers")
+    other.press("enter")
+  })
+
+  play(tab, long_game[3..7])
+  tab.reload()
+  expect listed(tab) == ["Hers: Night 3"]
+}
+
+test "a tab that missed some choices renames without undoing them, and doesn't forget them" {
+  tab = with_shelf([1])
+  tab.click("Shelf")
+  behind_its_back(tab, other => play(other, long_game[1..4]))
+  forget(tab, "Friendship 1")
+  expect tab.texts(role(:alert)) == ["Another tab has just changed this, so it was left alone."]
+  behind_its_back(tab, other => play(other, long_game[4..7]))
+  tab.click("Rename Friendship 1")
+  tab.type("Name", "Mine")
+  tab.press("enter")
+  expect tab.count(role(:alert)) == 0
+  tab.reload()
+  expect listed(tab) == ["Mine: Night 3"]
+}
+
+test "a first choice is refused if another tab has taken the last place" {
+  tab = with_shelf(List.filled(11, 1))
+  tab.click("Begin another")
+  behind_its_back(tab, other => {
+    other.click("Begin another")
+    play(other, long_game[..4])
+  })
+
+  play(tab, long_game[..1])
+  tab.click("See the shelf")
+  expect listed(tab)[10..] == ["Friendship 11: Night 1", "Friendship 12: Night 2"]
+}
+
+// Plays while this tab can't save, and then lets another tab save before this one has tried again.
+fn with_saving_off(tab: BrowserTab, steps: fn(), others_steps: fn(BrowserTab)) {
+  tab.set_storage_full(true)
+  steps()
+  expect tab.is_visible(not_saved)
+  tab.set_storage_full(false)
+  behind_its_back(tab, others_steps)
+}
+
+test "unsaved choices become a new friendship if another tab has gone a different way" {
+  tab = with_shelf([1])
+  with_saving_off(
+    tab,
+    () => play(tab, long_game[1..3]),
+    other => { pick(other, "Offer her a handshake") },
+  )
+
+  play(tab, long_game[3..4])
+  expect not tab.is_visible(not_saved)
+  tab.reload()
+  expect tab.texts(css(".bar .name, #choose")) == ["Friendship 2", "What do you give?"]
+  expect listed(tab) == ["Friendship 1: Night 1", "Friendship 2: Night 2"]
+}
+
+test "an unsaved friendship whose place has been taken waits for room" {
+  tab = with_shelf(List.filled(11, 1))
+  tab.click("Begin another")
+  with_saving_off(
+    tab,
+    () => play(tab, long_game[..3]),
+    other => {
+      other.click("Begin another")
+      play(other, long_game[..1])
+    },
+  )
+
+  play(tab, long_game[3..4])
+  expect tab.is_visible(not_saved) and listed(open_tab("/")).size == 12
+  forget(tab, "Friendship 1")
+  expect not tab.is_visible(not_saved)
+  tab.reload()
+  expect listed(tab)[10..] == ["Friendship 12: Night 1", "Friendship 13: Night 2"]
+}
+
+test "while nothing can be saved, every friendship can still be opened" {
+  tab = with_shelf([1])
+  tab.set_storage_full(true)
+  play(tab, long_game[1..4])
+  tab.click("Begin another")
+  play(tab, long_game[..1])
+  open(tab, "Friendship 1")
+  expect tab.texts(css("h1")) == ["The rain"] and tab.is_visible(not_saved)
+  tab.set_storage_full(false)
+  play(tab, long_game[4..5])
+  expect listed(open_tab("/")) == ["Friendship 1: Night 2", "Friendship 2: Night 1"]
+}
