@@ -1,5 +1,5 @@
-import test_tabs { BrowserTab, css, open_blank_tab, wait }
-import ./page_steps { begin, pick, play_to_the_end, play_until }
+import test_tabs { css, open_blank_tab, wait }
+import ./page_steps { begin, pick, play_to_the_end, play_until, read_through }
 
 with test_tabs
 
@@ -98,17 +98,6 @@ test "a question that would contradict her is barred, and says so" {
     "What’s the worst that’s still to come?",
     "That would contradict something that she has remembered.",
   ]
-}
-
-// Turns through seven nights, and gathers the text of whatever matches on each.
-fn read_through(tab: BrowserTab, selector: Str) -> List<Text> {
-  var found = tab.texts(css(selector))
-  for _ in 0..6 {
-    tab.click("Wait ten years")
-    found.append(tab.texts(css(selector)))
-  }
-
-  found
 }
 
 test "her reading shows exactly your lines, from the last to the first" {

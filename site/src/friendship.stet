@@ -48,6 +48,12 @@ pub fn Friendship.then(self, scene: Scene) -> Friendship? {
   Friendship.after(@script, @told() + [scene])
 }
 
+pub fn Friendship.before(self, step: Step) -> Friendship {
+  require step < @steps_taken
+
+  Friendship { ..self, steps_taken: step }
+}
+
 pub fn Friendship.accepts(self, scene: Scene) -> Bool { @then(scene) is not none }
 
 // She has spoken of this memory, so it's yours to make true.

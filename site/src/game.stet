@@ -1,8 +1,10 @@
 // The shelf, the friendship that this tab has open, and the place in it that's on show.
 import json { Json }
 import storage
+import ./branching { back_at }
+import ./friendship { Friendship }
 import ./merging { merge }
-import ./nights { Night, Person, night_of }
+import ./nights { Night, Person, Step, night_of }
 import ./offers { choose, first_meeting, is_at_rest }
 import ./saves
 import ./scene { Scene }
@@ -36,6 +38,7 @@ data Bookmark {
   is_in_her_order: Bool = false,
   night: Night? = none,
   source: Source? = none,
+  gone_back_to: Step? = none,
   is_at_shelf: Bool = false,
 }
 
@@ -60,19 +63,27 @@ task keep_first_source {
   }
 }
 
-pub live source = @bookmark.source else @first_source
+live source = @bookmark.source else @first_source
 
-pub live number: Int? = match @source {
+live number: Int? = match @source {
   :shelved(number) => number
   :fresh => none
 }
 
-pub live save: Save? = if @number is some(number) { @shelf.saves.get(number) } else { none }
+live save: Save? = if @number is some(number) { @shelf.saves.get(number) } else { none }
 
-// This is none if the friendship has been forgotten, or can't be read.
-live opened = match @source {
+pub live title: Text? = if @number is some(number) { @save?.title(number) } else { none }
+pub live gone_back_to = @bookmark.gone_back_to
+
+// These are none if the friendship has been forgotten, or can't be read.
+live whole = match @source {
   :fresh => some(first_meeting())
   :shelved(_) => @save?.friendship()
+}
+
+live opened: Friendship? = match (@whole, @gone_back_to) {
+  (some(whole), some(step)) => back_at(whole, step)
+  else => @whole
 }
 
 pub live friendship = @opened else first_meeting()
@@ -82,6 +93,7 @@ tested claim is_at_rest(@friendship)
 pub live has_story = @opened is not none
 pub live is_at_shelf = @bookmark.is_at_shelf or not @has_story
 pub live is_saved = @shelf.saves == @stored.saves and not @place.has_failed
+pub live can_go_back = @number is not none and @reader == :you
 pub live has_begun = @friendship.steps_taken > 1 or @bookmark.night == 1
 pub live is_over = @friendship.next_step() is none
 pub live latest_night = night_of(@friendship.steps_taken - 1)
@@ -97,11 +109,12 @@ pub fn play(scene: Scene) {
   // A confession brings on the next night, but the page stays on this one until it's been read.
   turn_to(:you, @night)
   sync()
-  match @source {
-    :fresh => shelve(Save { scenes })
-
+  if not @has_story { return }
+  if @number is some(number) and @gone_back_to is none {
     // A tab that has missed another's saves drops the choice, now that it has caught up.
-    :shelved(number) => if not @shelf.play_on(number, shown else return, scenes) { return }
+    if not @shelf.play_on(number, shown else return, scenes) { return }
+  } else {
+    shelve(Save { scenes, branched_on: @gone_back_to.map(step => night_of(step)) })
   }
 
   sync()
@@ -110,11 +123,19 @@ pub fn play(scene: Scene) {
 
 fn shelve(new_save: Save) {
   added = @shelf.add(new_save) else fail ShelfIsFull {}
-  mark(Bookmark { ..@bookmark, source: :shelved(added) })
+  mark(Bookmark { ..@bookmark, source: :shelved(added), gone_back_to: none })
 }
 
 pub fn turn_to(person: Person, wanted: Night) {
   mark(Bookmark { ..@bookmark, is_in_her_order: person == :her, night: wanted })
+}
+
+pub fn go_back_to(step: Step) {
+  mark(Bookmark { source: @source, night: night_of(step), gone_back_to: step })
+}
+
+pub fn stop_going_back() {
+  mark(Bookmark { source: @source, night: @gone_back_to.map(step => night_of(step)) })
 }
 
 pub fn begin_another() {
@@ -129,7 +150,8 @@ pub fn show_shelf(is_shown: Bool) {
 }
 
 pub fn open(wanted: Int) {
-  if @source != :shelved(wanted) { mark(Bookmark { source: :shelved(wanted) }) }
+  is_open = @number == wanted and @gone_back_to is none
+  if not is_open { mark(Bookmark { source: :shelved(wanted) }) }
   show_shelf(false)
 }
 

@@ -13,7 +13,7 @@ pub fn is_at_rest(friendship: Friendship) -> Bool {
   friendship.steps_taken == step_count or is_chosen(friendship.steps_taken)
 }
 
-fn is_chosen(step: Step) -> Bool { beat_of(step) is :ask | :give | :confess }
+pub fn is_chosen(step: Step) -> Bool { beat_of(step) is :ask | :give | :confess }
 
 // `next` has played these scenes, and since then only greetings.
 spec fn rests_after(next: Friendship, told: [Scene]) -> Bool {

@@ -84,6 +84,11 @@ pub fn with_shelf(lengths: [Int], browser: Str = "tab") -> BrowserTab {
   tab
 }
 
+pub fn go_back(tab: BrowserTab, night: Int, prompt: Str) {
+  tab.click(css("nav button", text: "{night}"))
+  tab.click("Choose differently: {prompt}")
+}
+
 pub fn open(tab: BrowserTab, name: Str) {
   if tab.is_visible("Shelf") { tab.click("Shelf") }
   tab.click("Open {name}")
@@ -131,4 +136,33 @@ pub fn listed(tab: BrowserTab) -> List<Text> {
   (names, notes) = (tab.texts(css(".friendship h2")), tab.texts(css(".friendship small")))
   if is_away { tab.click("Back to the story") }
   List.filled_by(names.size, at => "{names[at]}: {notes[at]}")
+}
+
+// Turns through seven nights, and gathers the text of whatever matches on each.
+pub fn read_through(tab: BrowserTab, selector: Str) -> List<Text> {
+  var found = tab.texts(css(selector))
+  for _ in 0..6 {
+    tab.click("Wait ten years")
+    found.append(tab.texts(css(selector)))
+  }
+
+  found
+}
+
+// Takes steps in a tab of a twin browser, and then copies its storage to `tab`'s without a word.
+// That's what a tab finds after it has been frozen while another was in use.
+pub fn behind_its_back(tab: BrowserTab, steps: fn(BrowserTab)) {
+  other = open_tab("/", browser: "twin {Random.below(1_000_000_000)}")
+  copy_storage(tab, other)
+  other.store(:session, "bookmark", none)
+  other.reload()
+  steps(other)
+  copy_storage(other, tab)
+  other.close()
+}
+
+fn copy_storage(from: BrowserTab, to: BrowserTab) {
+  for key in to.stored_keys(:local) + from.stored_keys(:local) {
+    to.store(:local, key, from.stored(:local, key), is_heard: false)
+  }
 }

@@ -1,26 +1,10 @@
 // Several tabs at once, and saving that fails.
 import test_tabs { BrowserTab, css, open_tab, role }
-import ./page_steps { forget, listed, long_game, not_saved, open, pick, play, with_shelf }
+import ./page_steps {
+  behind_its_back, forget, listed, long_game, not_saved, open, pick, play, with_shelf,
+}
 
 with test_tabs
-
-// Takes steps in a tab of a twin browser, and then copies its storage to `tab`'s without a word.
-// That's what a tab finds after it has been frozen while another was in use.
-pub fn behind_its_back(tab: BrowserTab, steps: fn(BrowserTab)) {
-  other = open_tab("/", browser: "twin {Random.below(1_000_000_000)}")
-  copy_storage(tab, other)
-  other.store(:session, "bookmark", none)
-  other.reload()
-  steps(other)
-  copy_storage(other, tab)
-  other.close()
-}
-
-fn copy_storage(from: BrowserTab, to: BrowserTab) {
-  for key in to.stored_keys(:local) + from.stored_keys(:local) {
-    to.store(:local, key, from.stored(:local, key), is_heard: false)
-  }
-}
 
 test "each tab keeps its own friendship and place, and a new one opens the last played" {
   first = with_shelf([4, 1])

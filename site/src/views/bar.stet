@@ -5,9 +5,7 @@ import ./turning { go_to_top }
 
 pub view Bar() {
   <div class="bar">
-    if not game.is_at_shelf and game.number is some(number) and game.save is some(save) {
-      <p class="name">{save.title(number)}</p>
-    }
+    if not game.is_at_shelf and game.title is some(title) { <p class="name">{title}</p> }
     if game.is_at_shelf or game.has_begun {
       <button class="ghost small" on.click={begin_another()}>"Begin another"</button>
     }

@@ -9,7 +9,7 @@ pub view Bookshelf() {
   <article>
     <p class="eyebrow">"{game.shelf.saves.size} of {capacity} places taken"</p>
     <h1 id="title" tabindex="-1" autofocus>"The shelf"</h1>
-    if game.save is none and not game.has_story {
+    if game.title is none and not game.has_story {
       <p class="note" role="status">"The friendship that was open has been forgotten."</p>
     }
     if game.shelf.saves.is_empty() {
@@ -58,6 +58,7 @@ view Row(number: Int, save: Save) {
             "Finished"
           }
         }
+        if save.branched_on is some(night) { " · branched on night {night}" }
       </small>
     </div>
     if @friendship is not none {

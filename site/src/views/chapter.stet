@@ -1,11 +1,13 @@
 // One night, from its title to the choice or the parting that it has reached.
 import ../game
 import ../nights { night_of }
+import ../offers { is_chosen }
 import ../reading { passages_of_night }
 import ../script/narration
 import ../wording { counted_by }
 import ./choices { Choices }
 import ./endings { Ending }
+import ./going_back { GoneBack, WayBack }
 import ./turning { Onward }
 import ./transcript { Exchange }
 
@@ -20,7 +22,13 @@ pub view Chapter() {
       <h1 id="title" tabindex="-1">{narration.title(game.reader, game.night)}</h1>
     </header>
     <p class="narration">{narration.opening(game.reader, game.night)}</p>
-    for passage in @heard { <Exchange passage={passage}/> }
+    for passage in @heard {
+      if game.can_go_back and is_chosen(passage.step) { <WayBack step={passage.step}/> }
+      <Exchange passage={passage}/>
+    }
+    if game.gone_back_to is some(step) and game.title is some(title) {
+      <GoneBack step={step} title={title}/>
+    }
     if game.friendship.next_step() is some(step) and night_of(step) == game.night {
       <Choices key={step} step={step}/>
     } else {

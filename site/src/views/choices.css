@@ -22,3 +22,4 @@ small { color: var(--soft); font: .78rem/1.4 var(--font-sans) }
 
 .choice:disabled { padding-block: .4rem; border-color: var(--rule); background: none; color: var(--soft); opacity: 1; cursor: not-allowed }
 .choice:disabled .prompt { font-size: 1rem; text-decoration: line-through 1px }
+.tried { margin-left: auto; padding: .05rem .5rem; border: 1px solid currentColor; border-radius: 1rem; color: var(--soft); font: .72rem/1.4 var(--font-sans) }

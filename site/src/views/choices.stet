@@ -1,4 +1,5 @@
 // The things that you could ask, give or confess next.
+import ../branching { tried_at }
 import ../game
 import ../nights { Beat, Step, beat_of }
 import ../offers { Offer, offers_for }
@@ -10,6 +11,7 @@ import ./bar
 
 pub view Choices(step: Step) {
   live offers = offers_for(game.friendship)
+  live tried = tried_at(game.shelf, step)
 
   <section class="choices after-the-lines" aria-labelledby="choose">
     <h2 id="choose">"What do you {beat_of(step).name}?"</h2>
@@ -23,6 +25,7 @@ pub view Choices(step: Step) {
           <span class="prompt">{offer.scene.prompt}</span>
           if note_on(offer) is some(note) { <small>{note}</small> }
         </span>
+        if @tried.has(offer.scene.prompt) { <span class="tried">"Tried"</span> }
         if offer.obstacle is none and offer.scene.crossing is some(crossing) {
           <KeepsakeIcon keepsake={crossing.keepsake} way={crossing.way}/>
         }

@@ -1,0 +1,38 @@
+// The way back to a choice that has been made, and the way out again.
+import ../branching { had_another_choice }
+import ../game
+import ../nights { Step }
+
+// This sits on the rule above the choice's lines, so it takes no room from them.
+pub view WayBack(step: Step) {
+  made = game.friendship.told().get(step) else return
+
+  <div class="way-back">
+    if had_another_choice(game.friendship, step) {
+      <button class="plain" aria-label="Choose differently: {made.prompt}" on.click={enter(step)}>
+        "Choose differently"
+      </button>
+    } else {
+      <small>"No other choice was open"</small>
+    }
+  </div>
+}
+
+fn enter(step: Step) {
+  game.go_back_to(step)
+  Window.focus("gone-back")
+  Window.scroll_to("gone-back")
+}
+
+pub view GoneBack(step: Step, title: Str) {
+  <div class="gone-back" id="gone-back" tabindex="-1">
+    <p>"You’ve gone back. Choosing begins a new friendship, and “{title}” stays whole."</p>
+    <button class="ghost small" on.click={leave(step)}>"Never mind"</button>
+  </div>
+}
+
+fn leave(step: Step) {
+  game.stop_going_back()
+  Window.focus("step-{step}")
+  Window.scroll_to("step-{step}")
+}
