@@ -1,0 +1,63 @@
+import ./coherence { is_coherent }
+import ./players { played_at_random }
+
+fn story_of(names: [Text]) -> List<Scene> {
+  names.map(name => script.scene_named(name) else panic("{name} isn't in the script"))
+}
+
+const long_story: List<Scene> = story_of([
+  "1 arrival", "1 ask again 1", "scarf up", "1 confess heights", "1 parting",
+  "2 arrival", "2 ask quarrel 1", "2 give joke", "2 confess smile", "2 parting",
+  "3 arrival", "3 ask use 1", "3 give silence", "3 confess blame", "3 parting",
+  "4 arrival", "4 ask begin 1", "4 give dance", "4 confess love", "4 parting",
+  "5 arrival", "5 ask glad 1", "5 give shout", "5 confess lie", "5 parting",
+  "6 arrival", "6 ask lonely 1", "6 give tune", "6 confess goose", "6 parting",
+  "7 arrival", "7 ask frightened 1", "scarf down", "7 confess goodbye", "7 parting",
+])
+
+// This is written out, since links that have been sent have to go on working.
+pub const long_link = "fb58ebe19572e4ca04a875578a8db7f777f0c30f780514fcd0473c9bfbd1f67504e4288a9a6ea71edd0002db9696bf3b4987409c8f178f52b7d1b8194e272d9efb0de1e4e2b6831fb6b7ff10421a61d8809b5e75afabfb2ad19d689483f93639bd06c37b3b6b9b80a1155758d74b5410f07c458592419eaaf7d1877fdfe49b44e789c4f20cbee00e57fe0cd5"
+
+// The long game, but with the scarf taken back on night 6 and the view left to her on night 7.
+pub fn forged_link() -> Text {
+  var story = copy long_story
+  story[27] = long_story[32]
+  story[32] = story_of(["7 give view"])[0]
+  link_to(story)
+}
+
+test "a link that has been sent goes on meaning the same story" {
+  expect read_link(long_link)?.told() == long_story and link_to(long_story) == long_link
+}
+
+test "each scene is found by its code, wherever it is in the script" {
+  for scene in script.scenes {
+    expect scene_coded(script.scenes, code_of(scene)) == scene
+    expect scene_coded(script.scenes.reversed(), code_of(scene)) == scene
+  }
+}
+
+test "any finished story is read back from its link" {
+  for seed in 0..100 {
+    story = played_at_random(seed).plan
+    expect read_link(link_to(story))?.told() == story
+  }
+}
+
+test "a link that's cut short, unfinished, too long or against the rules can't be read" {
+  for size in 0..long_link.size { expect read_link(long_link.first_bytes(size)) is none }
+  expect read_link(long_link + link_to(long_story[34..])) is none
+  expect read_link(long_link.replace("a", "z")) is none
+  expect read_link(forged_link()) is none
+}
+
+test "with any one scene swapped for another, a link is read just if the story keeps the rules" {
+  set_time_limit(120s)
+  for step in 0..step_count {
+    for scene in script.scenes {
+      var story = copy long_story
+      story[step] = scene
+      expect (read_link(link_to(story))?.told() == story) == is_coherent(story)
+    }
+  }
+}
