@@ -26,6 +26,9 @@ body { background: var(--paper); color: var(--ink); transition: background 1.2s 
 
 .eyebrow { margin: 0; color: var(--soft); font: 600 .72rem/1.4 var(--font-sans); letter-spacing: .14em; text-transform: uppercase }
 
+.notice { display: flex; flex-wrap: wrap; gap: .3rem 1rem; align-items: center; margin-bottom: 1.3rem; padding: .6rem 1rem; border: 1px dashed var(--yours); border-radius: .6rem; font-family: var(--font-sans) }
+.notice p { flex: 1 1 11rem; min-width: 0; margin: 0; color: var(--soft); font: italic 1rem/1.4 var(--font-story); overflow-wrap: anywhere }
+
 /* The choices are far down the page, so this warning stays in sight. */
 .unsaved { position: sticky; top: .5rem; z-index: 1; margin: 0 0 1rem; font: .85rem/1.4 var(--font-sans) }
 

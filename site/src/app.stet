@@ -11,6 +11,7 @@ import ./views/bar { Bar }
 import ./views/bookshelf { Bookshelf }
 import ./views/chapter { Chapter }
 import ./views/contents { Contents }
+import ./views/sending { Sent, UnreadableLink }
 import ./views/welcome { Welcome }
 
 // A friendship can't be got back, so no button forgets one without asking.
@@ -32,13 +33,22 @@ view Page() {
           "This isn’t being saved. You can play on, but what’s new may be lost if you leave the page."
         </p>
       }
-      if game.is_at_shelf { <Bookshelf/> } else if game.has_begun { <Story/> } else { <Welcome/> }
+      if game.is_at_shelf {
+        <Bookshelf/>
+      } else if not game.has_story {
+        <UnreadableLink/>
+      } else if game.has_begun {
+        <Story/>
+      } else {
+        <Welcome/>
+      }
     </main>
     <dialog.ConfirmDialog/>
   </div>
 }
 
 view Story() {
+  if game.is_sent { <Sent/> }
   <Contents/>
   if game.is_over {
     <tabs.Tabs

@@ -1,8 +1,10 @@
 // The shelf, the friendship that this tab has open, and the place in it that's on show.
 import json { Json }
+import router
 import storage
 import ./branching { back_at }
 import ./friendship { Friendship }
+import ./link { read_link }
 import ./merging { merge }
 import ./nights { Night, Person, Step, night_of }
 import ./offers { choose, first_meeting, is_at_rest }
@@ -24,13 +26,13 @@ fn sync() {
   merged = merge(@stored, @shelf, found)
   @stored = saves.write_changes(found, merged.shelf)
   @shelf = merged.shelf
-  if @source is :shelved(number) and merged.moved.get(number) is some(moved_to) {
-    mark(Bookmark { ..@bookmark, source: :shelved(moved_to) })
+  if @place.value.source is some(:shelved(number)) and merged.moved.get(number) is some(moved_to) {
+    @place.set(Bookmark { ..@place.value, source: :shelved(moved_to) })
   }
 }
 
 // A friendship is `fresh` until its first choice.
-pub type Source = fresh | shelved(Int)
+pub type Source = fresh | shelved(Int) | sent(link: Text)
 pub Source is Json
 
 // With no night, it's at the latest one.
@@ -46,9 +48,31 @@ Bookmark is Json
 
 // Each tab keeps its own place, so the two orders can be read side by side.
 live place = storage.slot("bookmark", Bookmark {}, area: :session, shows_notice: false)
-live bookmark = @place.value
 
-fn mark(wanted: Bookmark) { @place.set(wanted) }
+// A link is on show while it's in the address. It has a bookmark of its own, so the tab's is kept.
+live place_in_link = storage.slot("link bookmark", Bookmark {}, area: :session, shows_notice: false)
+live link = router.fragment()
+live is_link_marked = @place_in_link.value.source == :sent(@link)
+
+live bookmark = if @link.is_empty() {
+  @place.value
+} else if @is_link_marked {
+  @place_in_link.value
+} else {
+  Bookmark { source: :sent(@link), night: 1 }
+}
+
+task drop_place_in_link {
+  restart on @link
+
+  if not @is_link_marked { @place_in_link.set(Bookmark {}) }
+}
+
+fn mark(wanted: Bookmark) {
+  if wanted.source is some(:sent(_)) { return @place_in_link.set(wanted) }
+  @place.set(wanted)
+  if not @link.is_empty() { router.push("/") }
+}
 
 // A new tab notes which friendship it opened, so that it keeps that one when others are played.
 var first_source: Source = if @shelf.saves.is_empty() {
@@ -67,7 +91,7 @@ live source = @bookmark.source else @first_source
 
 live number: Int? = match @source {
   :shelved(number) => number
-  :fresh => none
+  :fresh | :sent(_) => none
 }
 
 live save: Save? = if @number is some(number) { @shelf.saves.get(number) } else { none }
@@ -79,6 +103,7 @@ pub live gone_back_to = @bookmark.gone_back_to
 live whole = match @source {
   :fresh => some(first_meeting())
   :shelved(_) => @save?.friendship()
+  :sent(link) => read_link(link)
 }
 
 live opened: Friendship? = match (@whole, @gone_back_to) {
@@ -91,10 +116,12 @@ pub live friendship = @opened else first_meeting()
 tested claim is_at_rest(@friendship)
 
 pub live has_story = @opened is not none
-pub live is_at_shelf = @bookmark.is_at_shelf or not @has_story
+pub live is_sent = @source is :sent(_)
+pub live is_forgotten = @number is not none and @save is none
+pub live is_at_shelf = @bookmark.is_at_shelf or not (@has_story or @is_sent)
 pub live is_saved = @shelf.saves == @stored.saves and not @place.has_failed
 pub live can_go_back = @number is not none and @reader == :you
-pub live has_begun = @friendship.steps_taken > 1 or @bookmark.night == 1
+pub live has_begun = @has_story and (@friendship.steps_taken > 1 or @bookmark.night == 1)
 pub live is_over = @friendship.next_step() is none
 pub live latest_night = night_of(@friendship.steps_taken - 1)
 pub live night: Night = min(@bookmark.night else @latest_night, @latest_night)
@@ -124,6 +151,13 @@ pub fn play(scene: Scene) {
 fn shelve(new_save: Save) {
   added = @shelf.add(new_save) else fail ShelfIsFull {}
   mark(Bookmark { ..@bookmark, source: :shelved(added), gone_back_to: none })
+}
+
+pub fn keep() {
+  sync()
+  kept = @shelf.keep(@friendship.told().map(told => told.name)) else fail ShelfIsFull {}
+  mark(Bookmark { ..@bookmark, source: :shelved(kept) })
+  sync()
 }
 
 pub fn turn_to(person: Person, wanted: Night) {

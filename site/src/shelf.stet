@@ -58,6 +58,21 @@ pub fn Shelf.add(edit self, take save: Save) -> Int? {
   @last_number
 }
 
+// Returns the number of the friendship that has this very story, adding one if there's none.
+pub fn Shelf.keep(edit self, scenes: [Text]) -> Int? {
+  spec is_there = any _, save in old @saves { save.scenes == scenes }
+  claim (result is none) == (not is_there and old @saves.size >= 12)
+  claim if is_there or result is none { identical(self, old self) }
+  claim if result is some(number) { @saves.get(number)?.scenes == scenes }
+  claim every number, save in old @saves { @saves.get(number) == save }
+
+  for number, save in @saves {
+    if save.scenes == scenes { return number }
+  }
+
+  @add(Save { scenes })
+}
+
 // The next three are told the save as it was shown, since another tab may have changed it.
 pub fn Shelf.play_on(edit self, number: Int, shown: Save, scenes: [Text]) -> Bool {
   spec was = old @saves.get(number)

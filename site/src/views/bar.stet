@@ -1,11 +1,17 @@
 // The bar at the top of every screen, which names the friendship and leads to the others.
 import widgets/dialog
 import ../game
+import ../link { link_to }
+import ./sending { CopyLink }
 import ./turning { go_to_top }
 
 pub view Bar() {
   <div class="bar">
     if not game.is_at_shelf and game.title is some(title) { <p class="name">{title}</p> }
+    if game.is_over and not game.is_at_shelf {
+      link = link_to(game.friendship.told())
+      <CopyLink key={link} link={link}/>
+    }
     if game.is_at_shelf or game.has_begun {
       <button class="ghost small" on.click={begin_another()}>"Begin another"</button>
     }

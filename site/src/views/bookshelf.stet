@@ -9,7 +9,7 @@ pub view Bookshelf() {
   <article>
     <p class="eyebrow">"{game.shelf.saves.size} of {capacity} places taken"</p>
     <h1 id="title" tabindex="-1" autofocus>"The shelf"</h1>
-    if game.title is none and not game.has_story {
+    if game.is_forgotten {
       <p class="note" role="status">"The friendship that was open has been forgotten."</p>
     }
     if game.shelf.saves.is_empty() {

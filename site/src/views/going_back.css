@@ -3,5 +3,4 @@
 .way-back button { color: var(--yours); cursor: pointer }
 .way-back button:hover { text-decoration: underline; text-underline-offset: .25em }
 
-.gone-back { display: flex; flex-wrap: wrap; gap: .3rem 1rem; align-items: center; margin-bottom: 1.3rem; padding: .6rem 1rem; border: 1px dashed var(--yours); border-radius: .6rem; font-family: var(--font-sans); outline: none; scroll-margin-top: 40dvh }
-.gone-back p { flex: 1 1 14rem; min-width: 0; margin: 0; color: var(--soft); font: italic 1rem/1.4 var(--font-story); overflow-wrap: anywhere }
+.notice { outline: none; scroll-margin-top: 40dvh }

@@ -25,7 +25,7 @@ fn enter(step: Step) {
 }
 
 pub view GoneBack(step: Step, title: Str) {
-  <div class="gone-back" id="gone-back" tabindex="-1">
+  <div class="notice" id="gone-back" tabindex="-1">
     <p>"You’ve gone back. Choosing begins a new friendship, and “{title}” stays whole."</p>
     <button class="ghost small" on.click={leave(step)}>"Never mind"</button>
   </div>

@@ -1,0 +1,99 @@
+import test_tabs { BrowserTab, css, open_tab, role }
+import ../link { forged_link, long_link }
+import ../page_steps {
+  forget, go_back, listed, long_game, open, pick, play, read_through, with_shelf,
+}
+
+with test_tabs
+
+// The speaker and the words of each line, in your order and then in hers.
+fn both_readings(tab: BrowserTab) -> List<Text> {
+  yours = read_through(tab, ".speaker, .words")
+  tab.click("Read it in her order")
+  yours + read_through(tab, ".speaker, .words")
+}
+
+fn all_stored(tab: BrowserTab) -> List<Text?> {
+  tab.stored_keys(:local).map(key => tab.stored(:local, key))
+}
+
+test "only a finished friendship has a link, which is shown as well as copied" {
+  tab = with_shelf([20])
+  expect not tab.is_visible("Copy link")
+  play(tab, long_game[20..])
+  tab.click("Copy link")
+  (site, link) = (tab.copied() else "").cut_text("/#")
+  expect site.starts_with("http") and link == long_link and long_link.size < 498
+  expect tab.value("Link") == tab.copied() and tab.has_text(role(:status), "Copied.")
+  go_back(tab, 1, "Will I see you again?")
+  expect not tab.is_visible("Copy link") and not tab.is_visible("Link")
+}
+
+test "a link shows its sender's lines in both orders, and leaves the shelf alone" {
+  sender = with_shelf([21])
+  sender.click("1: your first night")
+  tab = with_shelf([4], browser: "another")
+  (screen, stored) = (tab.screen(), all_stored(tab))
+  tab.visit("/#{long_link}")
+  expect tab.has_text(css(".notice"), "This friendship was sent to you.")
+  lines = both_readings(tab)
+  expect lines == both_readings(sender) and lines.size == 126 * 4
+  tab.click("Read it in your order")
+  expect read_through(tab, ".way-back") == []
+  expect listed(tab) == ["Friendship 1: Night 2"] and all_stored(tab) == stored
+  tab.visit("/")
+  expect tab.screen() == screen
+}
+
+test "a reload keeps your place in a link, but opening it again starts at your first night" {
+  tab = open_tab("/#{long_link}")
+  tab.click("Her order")
+  tab.click("3: her third night")
+  tab.reload()
+  expect tab.texts(css("h1")) == ["The arithmetic"]
+  tab.visit("/")
+  expect tab.is_visible("Climb the tower")
+  tab.visit("/#{long_link}")
+  expect tab.texts(css("h1")) == ["A stranger who knows you"]
+}
+
+test "keeping a link shelves it once, and then you can go back in it" {
+  tab = with_shelf([4])
+  for _ in 0..2 {
+    tab.visit("/#{long_link}")
+    tab.click("Keep it")
+    expect tab.address() == "/" and tab.texts(css(".bar .name, .notice")) == ["Friendship 2"]
+    tab.reload()
+    expect listed(tab) == ["Friendship 1: Night 2", "Friendship 2: Finished"]
+  }
+
+  go_back(tab, 1, "Lend her your red scarf")
+  pick(tab, "Offer her a handshake")
+  expect listed(tab)[2..] == ["Friendship 3: Night 1 · branched on night 1"]
+}
+
+test "a full shelf refuses a new link until there's room, but opens one that it has" {
+  tab = with_shelf(List.filled(12, 1))
+  twelve = listed(tab)
+  tab.visit("/#{long_link}")
+  tab.click("Keep it")
+  expect tab.has_text(role(:dialog), "It holds twelve friendships.")
+  tab.click("See the shelf")
+  expect listed(tab) == twelve
+  forget(tab, "Friendship 12")
+  tab.click("Back to the story")
+  tab.click("Keep it")
+  tab.visit("/#{long_link}")
+  tab.click("Keep it")
+  expect tab.count(role(:dialog)) == 0 and listed(tab) == twelve[..11] + ["Friendship 13: Finished"]
+}
+
+test "a link that can't be read says so, and shows none of its lines" {
+  link: Text = each(long_link.first_bytes(270), long_link.first_bytes(240), forged_link(), "%zz")
+  tab = with_shelf([1])
+  tab.visit("/#{link}")
+  expect tab.texts(css("h1")) == ["This link can’t be read"]
+  expect tab.count(css(".words, .debts, .notice, .choice")) == 0
+  if each(false, true) { open(tab, "Friendship 1") } else { tab.click("Go on without it") }
+  expect tab.is_visible("What do you give?") and listed(tab) == ["Friendship 1: Night 1"]
+}
