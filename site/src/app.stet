@@ -1,3 +1,4 @@
+import router
 import widgets/dialog
 import widgets/tabs
 import ./game
@@ -12,6 +13,7 @@ import ./views/bookshelf { Bookshelf }
 import ./views/chapter { Chapter }
 import ./views/contents { Contents }
 import ./views/sending { Sent, UnreadableLink }
+import ./views/turning { go_to_top }
 import ./views/welcome { Welcome }
 
 // A friendship can't be got back, so no button forgets one without asking.
@@ -20,6 +22,13 @@ claim before Shelf.forget(_, _, _) { dialog.confirm(is_destructive: true) return
 
 view Page() {
   live aloft = aloft_after(game.friendship.told(), game.reader, game.night)
+
+  // A link that's pasted over the page's address doesn't reload it, and would open part-way down.
+  task show_link_from_the_top {
+    restart on router.fragment()
+
+    if router.arrival != :loaded { go_to_top() }
+  }
 
   <div class="book" class.dark={game.reader == :you} class.light={game.reader == :her}>
     <aside>

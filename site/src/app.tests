@@ -1,5 +1,6 @@
 import test_tabs { css, open_blank_tab, wait }
-import ./page_steps { begin, pick, play_to_the_end, play_until, read_through }
+import ./link { long_link }
+import ./page_steps { begin, pick, play_to_the_end, play_until, read_through, with_shelf }
 
 with test_tabs
 
@@ -189,7 +190,34 @@ test "both readings fit a small phone" {
   expect not tab.overflows_horizontally(css("html"))
 }
 
+test "the shelf, going back and a link fit a small phone, even with the widest name" {
+  set_time_limit(120s)
+  tab = with_shelf([1])
+  tab.resize(320, 640)
+  tab.visit("/#{long_link}")
+  expect 0.0 < tab.bounding_box(css(".notice")).y < 500.0
+  expect not tab.overflows_horizontally(css("html"))
+  tab.click("Keep it")
+  tab.click("Shelf")
+  tab.click("Rename Friendship 2")
+  tab.type("Name", "W".repeat(40))
+  tab.press("enter")
+  expect not tab.overflows_horizontally(css("html"))
+  tab.click("Back to the story")
+  tab.click("Copy link")
+  expect not tab.overflows_horizontally(css("html"))
+  tab.click("Choose differently: Lend her your red scarf")
+  expect not tab.overflows_horizontally(css("html")) and tab.is_visible("Tried")
+}
+
 test "random clicks and reloads never break the page" {
   set_time_limit(120s)
   play_until(each(1, 4, 7)).run_random_steps(60)
+}
+
+test "nor do they on the shelf, or in a link" {
+  set_time_limit(120s)
+  tab = with_shelf([4, 1, 2])
+  if each(false, true) { tab.click("Shelf") } else { tab.visit("/#{long_link}") }
+  tab.run_random_steps(60)
 }

@@ -61,24 +61,26 @@ view Row(number: Int, save: Save) {
         if save.branched_on is some(night) { " · branched on night {night}" }
       </small>
     </div>
-    if @friendship is not none {
-      <button
-        class="small"
-        aria-label="Open {@title}"
-        on.click={
-          game.open(number)
-          go_to_top()
-        }
-      >
-        "Open"
+    <div class="actions">
+      if @friendship is not none {
+        <button
+          class="small"
+          aria-label="Open {@title}"
+          on.click={
+            game.open(number)
+            go_to_top()
+          }
+        >
+          "Open"
+        </button>
+        <button class="ghost small" aria-label="Rename {@title}" on.click={@is_renaming = true}>
+          "Rename"
+        </button>
+      }
+      <button class="ghost small" aria-label="Forget {@title}" on.click={offer_to_forget()}>
+        "Forget"
       </button>
-      <button class="ghost small" aria-label="Rename {@title}" on.click={@is_renaming = true}>
-        "Rename"
-      </button>
-    }
-    <button class="ghost small" aria-label="Forget {@title}" on.click={offer_to_forget()}>
-      "Forget"
-    </button>
+    </div>
     if @was_behind {
       <p class="problem" role="alert">"Another tab has just changed this, so it was left alone."</p>
     }
