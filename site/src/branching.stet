@@ -26,6 +26,12 @@ pub fn had_another_choice(friendship: Friendship, step: Step) -> Bool {
 
 // The choices that the shelf's friendships have made at this step, whatever she answered.
 pub fn tried_at(shelf: Shelf, step: Step) -> List<Text> {
+  claim every prompt: Text {
+    result.has(prompt) == any _, save in shelf.saves {
+      save.scenes.size > step and save.friendship() is some(it) and it.told()[step].prompt == prompt
+    }
+  }
+
   var prompts = List<Text>()
   for _, save in shelf.saves {
     if save.scenes.size > step and save.friendship() is some(friendship) {

@@ -9,14 +9,37 @@ import ./script
 
 fn code_of(scene: Scene) -> u32 { fnv.hash_32(scene.name) }
 
+spec fn holds(link: Str, story: [Scene]) -> Bool {
+  codec.from_hex(link) is some(bytes)
+    and bytes.size == 4 * story.size
+    and every step, scene in story { bytes.be32(4 * step) == code_of(scene) }
+}
+
 pub fn link_to(story: [Scene]) -> Text {
+  claim result.size == 8 * story.size
+  claim holds(result, story)
+
   var bytes = List<u8>()
-  for scene in story { bytes.put_be32(code_of(scene)) }
+  for step, scene in story {
+    invariant bytes.size == 4 * step
+    invariant every done in 0..step { bytes.be32(4 * done) == code_of(story[done]) }
+
+    bytes.put_be32(code_of(scene))
+  }
+
   codec.hex(bytes)
 }
 
 // This is none unless the link holds a whole story that keeps the rules.
 pub fn read_link(link: Str) -> Friendship? {
+  claim if result is some(sent) { sent.steps_taken == step_count and holds(link, sent.told()) }
+  claim if result is some(sent) {
+    every scene in sent.told() { has_its_own_code(script.scenes, scene) }
+  }
+
+  claim terminates
+  claim never panics except ["deep recursion"]
+
   bytes = try codec.from_hex(link)
   if bytes.size != 4 * step_count { return none }
   var story = List<Scene>()
@@ -29,6 +52,19 @@ pub fn read_link(link: Str) -> Friendship? {
 
 // If two scenes shared a code, neither would be read, since the wrong one would show other lines.
 fn scene_coded(scenes: [Scene], code: u32) -> Scene? {
+  claim if result is some(scene) { code_of(scene) == code and has_its_own_code(scenes, scene) }
+
   [only] = scenes.filter(scene => code_of(scene) == code) else return none
   only
+}
+
+spec fn has_its_own_code(scenes: [Scene], scene: Scene) -> Bool {
+  every other in scenes { code_of(other) != code_of(scene) or other == scene }
+}
+
+// The harm to rule out is a link that shows a story which its sender never saw.
+pub proof fn a_link_is_its_senders_story(sender: Friendship) {
+  require sender.script.value == script.scenes
+  claim link_to(sender.told()).size <= 280
+  claim if read_link(link_to(sender.told())) is some(sent) { sent.told() == sender.told() }
 }

@@ -6,9 +6,43 @@ pub data Merged { shelf: Shelf, moved: Map<Int, Int> }
 
 // `was` is what the browser held when this tab last looked, and `theirs` is what it holds now.
 pub fn merge(was: Shelf, mine: Shelf, theirs: Shelf) -> Merged {
+  // No other tab loses a friendship or a choice, and what this tab hasn't touched is as they left
+  // it.
+  claim every number, save in theirs.saves { has_story(result.shelf.saves, number, save) }
+  claim every number, save in theirs.saves {
+    if not is_unsaved(was, mine, number) { result.shelf.saves.get(number) == save }
+  }
+
+  // Nor does this tab lose an unsaved choice, unless its friendship has been forgotten.
+  claim every number, save in mine.saves {
+    if is_to_be_kept(was, mine, theirs, number) {
+      has_story(result.shelf.saves, result.moved.get(number) else number, save)
+    }
+  }
+
+  // One that has been forgotten stays so.
+  claim every number, _ in was.saves {
+    if mine.saves.has(number) and not theirs.saves.has(number) {
+      not result.shelf.saves.has(number) and not result.moved.has(number)
+    }
+  }
+
+  claim result.shelf.last_number >= max(mine.last_number, theirs.last_number)
+
   var saves = copy theirs.saves, moved = Map<Int, Int>()
   var last_number = max(mine.last_number, theirs.last_number)
   for number, save in mine.saves {
+    invariant last_number >= max(mine.last_number, theirs.last_number)
+    invariant every from, to in moved {
+      not _rest.has(from) and mine.last_number < to <= last_number
+    }
+
+    invariant every done, its_save in mine.saves {
+      if not _rest.has(done) and is_to_be_kept(was, mine, theirs, done) {
+        has_story(saves, moved.get(done) else done, its_save)
+      }
+    }
+
     is_forgotten = was.saves.has(number) and not theirs.saves.has(number)
     if is_forgotten or was.saves.get(number) == save { continue }
     if in_its_place(was, theirs, number, save) is some(kept) {
@@ -23,8 +57,22 @@ pub fn merge(was: Shelf, mine: Shelf, theirs: Shelf) -> Merged {
   Merged { shelf: Shelf(saves, last_number), moved }
 }
 
+spec fn is_unsaved(was: Shelf, mine: Shelf, number: Int) -> Bool {
+  mine.saves.has(number) and mine.saves.get(number) != was.saves.get(number)
+}
+
+spec fn is_to_be_kept(was: Shelf, mine: Shelf, theirs: Shelf, number: Int) -> Bool {
+  is_unsaved(was, mine, number) and (theirs.saves.has(number) or not was.saves.has(number))
+}
+
+spec fn has_story(saves: Map<Int, Save>, number: Int, save: Save) -> Bool {
+  saves.get(number) is some(kept) and kept.scenes.starts_with(save.scenes)
+}
+
 // The save to keep under this number, if one can hold both tabs' work.
 fn in_its_place(was: Shelf, theirs: Shelf, number: Int, mine: Save) -> Save? {
+  claim if result is some(kept) { kept.scenes.starts_with(mine.scenes) }
+
   before = was.saves.get(number) else {
     is_taken = theirs.saves.has(number) or was.last_number < number <= theirs.last_number
     return if is_taken { none } else { mine }

@@ -31,6 +31,9 @@ pub fn read_shelf() -> Shelf {
 
 // Saves what it can of the friendships that differ, and returns what the browser then holds.
 pub fn write_changes(stored: Shelf, wanted: Shelf) -> Shelf {
+  // Saving never removes anything, so a tab that's behind can't lose what it hasn't heard of.
+  claim before Storage.set(_, _, text) { text is not none }
+
   changed = wanted.saves.filter((number, save) => stored.saves.get(number) != save)
   if changed.is_empty() or not write_count(wanted) { return stored }
   var saves = copy stored.saves
