@@ -55,7 +55,7 @@ live link = router.fragment()
 live is_link_marked = @place_in_link.value.source == :sent(@link)
 
 live bookmark = if @link.is_empty() {
-  @place.value
+  Bookmark { ..@place.value, source: @place.value.source else @first_source }
 } else if @is_link_marked {
   @place_in_link.value
 } else {
@@ -82,7 +82,7 @@ var first_source: Source = if @shelf.saves.is_empty() {
 }
 
 task keep_first_source {
-  if @place.value.source is none {
+  if @place.value.source is none and @first_source != :fresh {
     @place.set(Bookmark { ..@place.value, source: @first_source })
   }
 }

@@ -23,6 +23,14 @@ test "each tab keeps its own friendship and place, and a new one opens the last 
   expect third.is_visible("What do you confess?")
 }
 
+test "a tab that has only shown the welcome is still new, but one that has climbed keeps its place" {
+  (idle, climbed) = (open_tab("/"), open_tab("/"))
+  climbed.click("Climb the tower")
+  _ = with_shelf([1])
+  for tab in [idle, climbed] { tab.reload() }
+  expect idle.is_visible("What do you give?") and climbed.is_visible("What do you ask?")
+}
+
 test "a new tab shows the shelf if the last played has been forgotten" {
   forget(with_shelf([1, 1]), "Friendship 2")
   expect open_tab("/").texts(css(".friendship h2")) == ["Friendship 1"]
