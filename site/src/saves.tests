@@ -1,5 +1,7 @@
 // Several tabs at once, and saving that fails.
+import random
 import test_tabs { BrowserTab, css, open_tab, role }
+import ./link { long_link }
 import ./page_steps {
   behind_its_back, forget, listed, long_game, not_saved, open, pick, play, with_shelf,
 }
@@ -167,4 +169,71 @@ test "while nothing can be saved, every friendship can still be opened" {
   tab.set_storage_full(false)
   play(tab, long_game[4..5])
   expect listed(open_tab("/")) == ["Friendship 1: Night 2", "Friendship 2: Night 1"]
+}
+
+fn stored_saves(tab: BrowserTab) -> Map<Text, Save> {
+  keys = tab.stored_keys(:local).filter(key => key.starts_with("friendship"))
+  Map.of(keys, key => (key, json.try_decode<Save>(tab.stored(:local, key) else "") else Save {}))
+}
+
+// Presses one of the buttons on show, a choice more often than not, and sees any dialog through.
+// Returns true if that confirmed forgetting a friendship.
+fn press_any(tab: BrowserTab, roll: Int) -> Bool {
+  var targets = List<Text>()
+  for prompt in tab.texts(css(".choice:not([disabled]) .prompt")) {
+    targets.append(List.filled(2, css(".prompt", text: prompt)))
+  }
+
+  for label in tab.texts(css(".bar > button, .notice button, .onward")) { targets.push(label) }
+  for name in tab.texts(css(".friendship h2")) {
+    for verb in ["Open", "Open", "Rename", "Forget"] { targets.push("{verb} {name}") }
+  }
+
+  for prompt in long_game {
+    label = "Choose differently: {prompt}"
+    if tab.count(css("[aria-label='{label}']")) > 0 { targets.push(label) }
+  }
+
+  tab.click(targets[roll % targets.size])
+  match tab.texts(css("dialog[open] button")) {
+    [] => false
+    buttons if buttons.has("Rename") => {
+      tab.type("Name", "Name {roll}")
+      tab.press("enter")
+      false
+    }
+    buttons if buttons.has("Forget her") => {
+      tab.click("Forget her")
+      true
+    }
+    else => {
+      tab.click("Not now")
+      false
+    }
+  }
+}
+
+test "whatever three tabs press, a press changes one friendship at most, and undoes no choice" {
+  set_time_limit(300s)
+  var rng = random.new(each(1, 2, 3, 4))
+  tabs = [with_shelf([7, 4, 2]), open_tab("/"), open_tab("/#{long_link}")]
+  var used = Set.of(stored_saves(tabs[0]).keys())
+  for _ in 0..80 {
+    tab = tabs[rng.below(3)]
+    if rng.below(10) == 0 { tab.reload() }
+    before = stored_saves(tab)
+    has_forgotten = press_any(tab, rng.below(1_000_000))
+    after = stored_saves(tab)
+    expect before.count((key, _) => not after.has(key)) == if has_forgotten { 1 } else { 0 }
+    expect after.count((key, save) => before.get(key) != save) <= if has_forgotten { 0 } else { 1 }
+    for key, save in after {
+      expect save.friendship() is not none
+      match before.get(key) {
+        some(was) => expect save.scenes.starts_with(was.scenes)
+        none => expect used.add(key)
+      }
+    }
+  }
+
+  expect used.size > 3
 }
