@@ -117,7 +117,7 @@ tested claim is_at_rest(@friendship)
 
 pub live has_story = @opened is not none
 pub live is_sent = @source is :sent(_)
-pub live is_forgotten = @number is not none and @save is none
+pub live is_missing = @number is not none and @save is none
 pub live is_at_shelf = @bookmark.is_at_shelf or not (@has_story or @is_sent)
 pub live is_saved = @shelf.saves == @stored.saves and not @place.has_failed
 pub live can_go_back = @number is not none and @reader == :you

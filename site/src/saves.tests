@@ -66,7 +66,7 @@ test "a tab whose friendship was forgotten goes to the shelf, and doesn't bring 
   }
 
   expect tab.texts(css("h1, .note"))
-    == ["The shelf", "The friendship that was open has been forgotten."]
+    == ["The shelf", "The friendship that was open is no longer here."]
   expect tab.is_focused(css("h1"))
   tab.reload()
   expect listed(tab) == ["Friendship 1: Night 1"]

@@ -9,8 +9,8 @@ pub view Bookshelf() {
   <article>
     <p class="eyebrow">"{game.shelf.saves.size} of {capacity} places taken"</p>
     <h1 id="title" tabindex="-1" autofocus>"The shelf"</h1>
-    if game.is_forgotten {
-      <p class="note" role="status">"The friendship that was open has been forgotten."</p>
+    if game.is_missing {
+      <p class="note" role="status">"The friendship that was open is no longer here."</p>
     }
     if game.shelf.saves.is_empty() {
       <p class="note">"There’s nothing here. A friendship joins the shelf at its first choice."</p>
