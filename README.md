@@ -4,7 +4,7 @@ Every ten years a small moon passes your tower, going the wrong way. Its keeper,
 
 On each of seven nights you choose what to **ask**, **give** and **confess**. Her answers are memories of things that you have yet to do, and your confessions are things that she has yet to live. A keepsake that you lend her comes back new: a scarf as wool, a pear tree as a pip. When it's over, you can read it all in her order. Every line is the same, from the last to the first, and different ones hurt.
 
-The game is saved in your browser as you go. It's written in Stet, whose pages are experimental, and has been tried only in Chromium. It needs Node 22.15 or later to build.
+Your friendships are saved on a shelf in your browser as you go. You can go back to any choice to try another, and send a finished one by link. The page is written in Stet, whose pages are experimental, and has been tried only in Chromium. It needs Node 22.15 or later to build.
 
     stet run --watch    # serves the page, and prints its address
     stet test           # --scripts adds those in test/, which need Python 3 and Chromium
@@ -25,17 +25,18 @@ These must always hold:
 - A name has 1 to 40 characters after trimming, counted as a reader sees them. Two friendships may share one.
 - With twelve on the shelf, "Begin another" and "Keep it" are refused at once. You can still go back and look, and it's the choice that's refused.
 - An unreadable friendship takes up a place, and can only be forgotten.
+- A friendship is listed under the night of its next choice.
 
 **Going back.** In your order, "Choose differently" shows the story as it was just before a choice, unless no other was open.
 
 - Any choice there begins a new friendship, even the one that you made before.
 - A choice is marked "Tried" if a friendship on the shelf made it on that night, whatever she answered, and even if it's barred now.
 
-**Sending.** "Copy link" puts a finished story, without its name, after the `#` of the site's address. Opening it leaves the shelf alone until you press "Keep it", which opens the shelf's own if one has the very same story.
+**Sending.** "Copy link" puts a finished story, without its name, after the `#` of the site's address. Any text there is taken for a link. Opening one leaves the shelf alone until you press "Keep it", which opens the shelf's own if one has the very same story.
 
 **Tabs and trouble.** Each tab keeps its own friendship and place, and tabs on the same one stay in step.
 
-- A new tab opens the friendship in which a choice was last made, or the shelf if that one has been forgotten.
+- A new tab opens the friendship in which a choice was last made, or the shelf if that one has been forgotten. A tab that has only shown the welcome to an empty shelf still counts as new.
 - A choice in a tab that has fallen behind isn't played, and the tab catches up instead. Nor does such a tab forget a friendship that has changed since it was listed.
 - If saving fails, the page says so, play goes on, and everything is saved once it can be. If another tab has taken that friendship a different way meanwhile, or has used its number, this tab's becomes a new friendship. If there's no room for that, it stays unsaved until there is.
 
@@ -51,18 +52,23 @@ A `Friendship` always holds one whole story of seven nights, of which you've see
 - **Gifts make sense in both directions.** At any moment, you, counting from your start, and she, counting from hers, agree on which keepsakes are on the moon. The page's list for the gap after a night has just those, in either order, and none at either end.
 - **Both readings have exactly the same spoken lines.** Your seven pages are the lines that were played, each once and in its place. Her seven, from your last night to your first, are those in reverse.
 - **The lists of promises are true.** They have each memory that the reader has heard so far, once, in the order of the nights on which they fall due, and nothing else. One that's marked "kept" was done, and one that's marked "tonight" is still to do on that night.
-- **"Start over" forgets the friendship only after you've confirmed it.** This one rests on Stet's experimental model of a page. That nothing else loses a save is only tested.
+- **A change to the shelf touches one friendship.** Adding, playing on, renaming, keeping and forgetting each leave every other as it was. Playing only adds to a story, and only to the one that was shown. A new friendship is refused just when there are twelve, and gets a number above any that the shelf has counted. That the page names the right friendship, and that the count outlasts a reload, is only tested.
+- **The page forgets a friendship only after you've said yes to a warning,** and saving never removes one. This rests on Stet's experimental model of a page. That the warning names the same friendship, and that no other code overwrites a save, is only tested.
+- **Catching up with other tabs loses nobody's choices.** Every story that they've saved is kept, as is every unsaved one of this tab's, unless it has been forgotten, in which case it stays so. Keeping names, and reading and writing the browser's storage, are only tested.
+- **Going back gives just the scenes before that choice.** It's known exactly whether another choice is open there, and which the shelf's readable friendships have made. That the offers are the same as they were at the time is only tested.
+- **A link that can be read is its sender's story,** whole and within the rules, and it has at most 280 characters after the `#`. Reading any text as a link ends without a panic, short of running out of stack or memory. That a good link can be read, and still can once the script has changed, is only tested.
 
 ## Where the proofs stop
 
 - They end at the values that the views are given. What the views pass to the rules, and what they draw, is only tested.
 - They're about the memories and deeds that each line is tagged with, and not about its English.
-- They would all hold if the planner barred every choice but the one in its current story, or if every save were refused. Only tests show that neither happens.
+- They would all hold if the planner barred every choice but the one in its current story, or if every save and link were refused. Only tests show that neither happens.
+- A browser has no lock on its storage. If two tabs saved the same friendship, or each began one, within a few milliseconds, the later save would win.
 
 ## What's checked as it's built or run
 
 - A scene's deeds have to belong to its beat, agree with what it carries, and not exclude each other. That's checked whenever a scene is made, so a wrongly tagged script doesn't build. The proofs about conflicts start from that check.
-- Each plan is checked as it's adopted, including the one behind a save.
+- Each plan is checked as it's adopted, including the one behind a save, a branch's first choice or a link.
 
 ## What's only tested
 
@@ -72,7 +78,8 @@ A `Friendship` always holds one whole story of seven nights, of which you've see
 - A night that either of you names is the one in the line's tag, each memory has a telltale word of its deed, and each gift has all the tags that it should.
 - Which lines hurt, and that none hurts both friends.
 - No button works while it's still invisible. Page tests skip animations, so the scripts in test/ step through them in Chromium.
-- Saving, reloading, two tabs, a tab that has fallen behind, a damaged save, double clicks and a phone's width.
+- Each scene's name stands for the lines that it always has, and no two share a code in a link. A new scene needs a row in script.tests.
+- Saving, reloading, several tabs, a tab that has fallen behind, full storage, a damaged save, a save from before the shelf, the rule for names, double clicks, the keyboard and a phone's width.
 
 That the rest of a line's words match its tags, and that a scene reads well both ways, has only been checked by reading. The scenery has only been looked at.
 
@@ -97,7 +104,9 @@ It's all in site/src.
 | planner, offers, obstacles | Finding a story, the choices that it leaves open, and why the rest are barred |
 | ledger, loans, aches | Who owes what, where the keepsakes are, and which lines hurt |
 | script/ | The dialogue and the narration |
-| game | The page's state, and saving it |
+| shelf, merging | What can be done to the shelf, and how two tabs' changes are joined |
+| branching, link | Going back to a choice, and a story as a link |
+| game, saves | The page's state, and where the browser keeps it |
 | app, views/, picture/ | The HTML and the SVG |
 
-The page uses Stet's look, tabs and dialog. The seven nights are plain buttons in a `<nav>` and not a second row of tabs, since they're pages to turn: going to one moves the focus to its title. The reason that a choice is barred is printed on it, and isn't a tooltip, so that it can be read on a touch screen.
+The page uses Stet's look, tabs and dialog. The seven nights are plain buttons in a `<nav>` and not a second row of tabs, since they're pages to turn: going to one moves the focus to its title. The reason that a choice is barred is printed on it, and isn't a tooltip, so that it can be read on a touch screen. The shelf is a plain list and not extra/data_table, since its twelve titles have no columns to sort or filter. The warning that saving has failed isn't a toast, since it has to stay for as long as it's true.
