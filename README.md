@@ -11,6 +11,20 @@ Your friendships are saved on a shelf in your browser as you go. You can go back
     stet prove
     stet release        # writes the site to site/dist
 
+## Your name
+
+These must always hold:
+
+- Your name changes only words. Whatever it is, the same choices are open, she gives the same answers, and the same promises are made.
+- Your name is always shown as plain text, exactly as you gave it.
+
+The welcome asks what you call yourself. Its field starts with the name that you last climbed with in this browser, or with "Noon". Spaces around a name are trimmed, an empty one means "Noon", and one of more than 20 Unicode code points is refused. Once you've climbed, it's settled.
+
+- It takes Noon's place in the lines, the choices, their notes and the promises. The knock-knock joke keeps "Noon", as do the confession and the promise that quote "Noon who?".
+- On your last night you say "It's the same from either end." if it reads the same backward, and otherwise "You'll have it by heart." Case is ignored, an accent stays on its letter, and spaces and punctuation count.
+- It belongs to the friendship. A branch has it too, and a link carries it, so whoever opens one sees its sender's name. Opening or keeping a friendship doesn't change what the welcome starts with.
+- A save or a link from before there were names is Noon's.
+
 ## The shelf, going back and sending
 
 These must always hold:
@@ -30,9 +44,9 @@ These must always hold:
 **Going back.** In your order, "Choose differently" shows the story as it was just before a choice, unless no other was open.
 
 - Any choice there begins a new friendship, even the one that you made before.
-- A choice is marked "Tried" if a friendship on the shelf made it on that night, whatever she answered, and even if it's barred now.
+- A choice is marked "Tried" if a friendship on the shelf made it on that night, whatever she answered or called you, and even if it's barred now.
 
-**Sending.** "Copy link" puts a finished story, without its name, after the `#` of the site's address. Any text there is taken for a link. Opening one leaves the shelf alone until you press "Keep it", which opens the shelf's own if one has the very same story.
+**Sending.** "Copy link" puts a finished story, with your name but not the friendship's, after the `#` of the site's address. Any text there is taken for a link. Opening one leaves the shelf alone until you press "Keep it", which opens the shelf's own if one has the very same story, told to the same name.
 
 **Tabs and trouble.** Each tab keeps its own friendship and place, and tabs on the same one stay in step.
 
