@@ -1,0 +1,30 @@
+// What you call yourself. No rule of the story is told, so it can only change words.
+import unicode
+
+pub const longest_name = 20
+
+pub type Player = Text where 1 <= it.char_count() <= longest_name and unicode.trim(it) == it
+
+pub const noon: Player = "Noon"
+
+// This is none if the name is too long.
+pub fn player_from(typed: Str) -> Player? {
+  claim (result is none) == (unicode.trim(typed).char_count() > 20)
+  claim if result is some(player) {
+    if unicode.trim(typed).is_empty() { player == "Noon" } else { player == unicode.trim(typed) }
+  }
+
+  trimmed = unicode.trim(typed)
+  if trimmed.is_empty() { noon } else { Player.of(trimmed) }
+}
+
+// Letters are taken as a reader sees them, so an accent stays on its own.
+pub fn reads_the_same_backward(player: Player) -> Bool {
+  letters = unicode.graphemes(player).list().map(letter => unicode.nfc(unicode.fold_full(letter)))
+  letters == letters.reversed()
+}
+
+// The script has this wherever your name goes.
+pub const name_mark = "<name>"
+
+pub fn addressed_to(player: Player, words: Str) -> Text { words.replace(name_mark, player) }
