@@ -59,4 +59,4 @@ with open_site() as page:
     page.call("Page.navigate", url=link)
     page.wait_until("!!document.querySelector('.notice')")
     press(page, "Keep it", then="Friendship 1")
-    assert json.loads(page.run("localStorage.friendship")) == {"scenes": STORY}
+    assert json.loads(page.run("localStorage.friendship")) == {"scenes": STORY, "player": "Noon"}

@@ -25,7 +25,7 @@ pub table Deed    | beat: Beat | task: Str {
   repay           | :confess   | "Tell her what you owe her"
 
   // You remember these of her.
-  name_you        | :arrive    | "Call you Noon"
+  name_you        | :arrive    | "Call you <name>"
   name_herself    | :arrive    | "Tell you her name"
   call_out        | :arrive    | "Say “I’m right here”"
   hold_on         | :give      | "Hold on to your hand"

@@ -8,6 +8,7 @@ import ./link { read_link }
 import ./merging { merge }
 import ./nights { Night, Person, Step, night_of }
 import ./offers { choose, first_meeting, is_at_rest }
+import ./player { Player, noon }
 import ./saves
 import ./scene { Scene }
 import ./shelf { Name, Save }
@@ -112,6 +113,7 @@ live opened: Friendship? = match (@whole, @gone_back_to) {
 }
 
 pub live friendship = @opened else first_meeting()
+pub live player: Player = @save?.player else noon
 
 tested claim is_at_rest(@friendship)
 
@@ -141,7 +143,7 @@ pub fn play(scene: Scene) {
     // A tab that has missed another's saves drops the choice, now that it has caught up.
     if not @shelf.play_on(number, shown else return, scenes) { return }
   } else {
-    shelve(Save { scenes, branched_on: @gone_back_to.map(step => night_of(step)) })
+    shelve(Save { scenes, branched_on: @gone_back_to.map(step => night_of(step)), player: @player })
   }
 
   sync()

@@ -66,12 +66,16 @@ spec fn is_to_be_kept(was: Shelf, mine: Shelf, theirs: Shelf, number: Int) -> Bo
 }
 
 spec fn has_story(saves: Map<Int, Save>, number: Int, save: Save) -> Bool {
-  saves.get(number) is some(kept) and kept.scenes.starts_with(save.scenes)
+  saves.get(number) is some(kept)
+    and kept.scenes.starts_with(save.scenes)
+    and kept.player == save.player
 }
 
 // The save to keep under this number, if one can hold both tabs' work.
 fn in_its_place(was: Shelf, theirs: Shelf, number: Int, mine: Save) -> Save? {
-  claim if result is some(kept) { kept.scenes.starts_with(mine.scenes) }
+  claim if result is some(kept) {
+    kept.scenes.starts_with(mine.scenes) and kept.player == mine.player
+  }
 
   before = was.saves.get(number) else {
     is_taken = theirs.saves.has(number) or was.last_number < number <= theirs.last_number
@@ -79,6 +83,7 @@ fn in_its_place(was: Shelf, theirs: Shelf, number: Int, mine: Save) -> Save? {
   }
 
   other = try theirs.saves.get(number)
+  if other.player != mine.player { return none }
   name = if mine.name == before.name { other.name } else { mine.name }
   if other.scenes.starts_with(mine.scenes) { return Save { ..other, name } }
   is_behind = other.scenes.starts_with(before.scenes) and mine.scenes.starts_with(other.scenes)

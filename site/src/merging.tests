@@ -32,6 +32,11 @@ test "a story that has gone another way, or been damaged, is left alone and this
   expect result.shelf == shelf([(1, theirs), (2, story("abc"))]) and result.moved.get(1) == 2
 }
 
+test "a story that's told to another name is another story" {
+  (mine, theirs) = (story("abc"), Save { ..story(each("ab", "abc", "abcd")), player: "Sam" })
+  expect merged(mine, theirs).shelf == shelf([(1, theirs), (2, mine)])
+}
+
 test "unsaved choices don't bring back a friendship that has been forgotten" {
   gone = shelf([], counted: 1)
   expect merge(shelf([(1, story("a"))]), shelf([(1, story("ab"))]), gone).shelf == gone

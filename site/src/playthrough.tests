@@ -25,35 +25,46 @@ test "the page shows what the rules say, in games that between them play every s
       else panic("there are 300")
     expect story.any(scene => not played.has(scene.name))
     tab = open_tab("/", browser: "game {played.size}")
-    play(tab, story)
+    name = "Noon"
+    play(tab, name, story)
     tab.reload()
-    reread(tab, story)
+    reread(tab, name, story)
     tab.close()
     for scene in story { played.add(scene.name) }
   }
 }
 
-fn play(tab: BrowserTab, story: [Scene]) {
+fn named(name: Str, words: Str) -> Text { words.replace("<name>", name) }
+
+fn words_of(name: Str, line: Line) -> Text {
+  if name == "Noon" and line.words == "<name>. You’ll have it by heart." {
+    return "Noon. It’s the same from either end."
+  }
+
+  named(name, line.words)
+}
+
+fn play(tab: BrowserTab, name: Str, story: [Scene]) {
   var friendship = first_meeting()
   tab.click("Climb the tower")
   for night in 1..=7 {
     if night > 1 { tab.click("Wait ten years") }
     for heading in ["What do you ask?", "What do you give?", "What do you confess?"] {
-      expect_night(tab, friendship.told(), :you, night)
+      expect_night(tab, name, friendship.told(), :you, night)
       expect tab.texts(css("#choose")) == [heading]
-      expect_choices(tab, offers_for(friendship))
+      expect_choices(tab, name, offers_for(friendship))
       expect tab.count(css("nav button[disabled]")) == 7 - night
       scene = story[friendship.steps_taken]
-      pick(tab, scene.prompt)
+      pick(tab, named(name, scene.prompt))
       friendship = choose(friendship, scene) else panic("it was played")
     }
 
-    expect_night(tab, friendship.told(), :you, night)
+    expect_night(tab, name, friendship.told(), :you, night)
     expect tab.count(css(".choice")) == 0
   }
 }
 
-fn reread(tab: BrowserTab, story: [Scene]) {
+fn reread(tab: BrowserTab, name: Str, story: [Scene]) {
   var readings = List<List<Text>>()
   for reader in [Person.her, :you] {
     tab.click("Read it in {if reader == :you { "your" } else { "her" }} order")
@@ -61,7 +72,7 @@ fn reread(tab: BrowserTab, story: [Scene]) {
     for count in 1..=7 {
       if count > 1 { tab.click("Wait ten years") }
       night = by_count_of(reader, count)
-      expect_night(tab, story, reader, night)
+      expect_night(tab, name, story, reader, night)
       expect tab.texts(css("footer .narration")) == [narration.closing(reader, night)]
       heard.append(tab.texts(css(".words")))
     }
@@ -70,7 +81,7 @@ fn reread(tab: BrowserTab, story: [Scene]) {
     readings.push(heard)
   }
 
-  spoken = story.flat_map(scene => scene.lines.map(line => line.words))
+  spoken = story.flat_map(scene => scene.lines.map(line => words_of(name, line)))
   expect readings == [spoken.reversed(), spoken]
 }
 
@@ -84,7 +95,7 @@ fn ordinal(person: Person, night: Night) -> Text {
   if person == :you { "your {word}" } else { "her {word}" }
 }
 
-fn expect_night(tab: BrowserTab, told: [Scene], reader: Person, night: Night) {
+fn expect_night(tab: BrowserTab, name: Str, told: [Scene], reader: Person, night: Night) {
   other = if reader == :you { Person.her } else { :you }
   expect tab.texts(css("h1")) == [narration.title(reader, night)]
   expect tab.texts(css("article .eyebrow"))
@@ -93,12 +104,12 @@ fn expect_night(tab: BrowserTab, told: [Scene], reader: Person, night: Night) {
   expect tab.texts(css(`nav [aria-current="page"]`)) == ["{by_count_of(reader, night)}"]
   expect tab.attribute(css(".book"), "class")
     == if reader == :you { "book dark" } else { "book light" }
-  expect_transcript(tab, told, reader, night)
-  for debtor in Person.all { expect_debts(tab, told, debtor, reader, night) }
+  expect_transcript(tab, name, told, reader, night)
+  for debtor in Person.all { expect_debts(tab, name, told, debtor, reader, night) }
   expect_sky(tab, told, reader, night)
 }
 
-fn expect_transcript(tab: BrowserTab, told: [Scene], reader: Person, night: Night) {
+fn expect_transcript(tab: BrowserTab, name: Str, told: [Scene], reader: Person, night: Night) {
   var heard = List<(Step, Line)>(), directions = List<Text>()
   for step in 5 * night - 5..min(5 * night, told.size) {
     for line in told[step].lines { heard.push((step, line)) }
@@ -110,41 +121,49 @@ fn expect_transcript(tab: BrowserTab, told: [Scene], reader: Person, night: Nigh
 
   if reader == :her { heard.reverse() }
   expect tab.texts(css(".line > *"))
-    == heard.flat_map(((step, line)) => parts_of(told, reader, step, line))
-  expect tab.texts(css(".line.by-you .speaker")).all(name => name == "You")
-  expect tab.texts(css(".line.by-her .speaker")).all(name => name == "Eve")
+    == heard.flat_map(((step, line)) => parts_of(name, told, reader, step, line))
+  expect tab.texts(css(".line.by-you .speaker")).all(label => label == "You")
+  expect tab.texts(css(".line.by-her .speaker")).all(label => label == "Eve")
   expect tab.count(css(".hurts")) == tab.count(css(".thought"))
   expect tab.texts(css(".direction")) == directions
 }
 
 // All that's printed for one line: who says it, its words, its hurt, and the promises made and
 // kept.
-fn parts_of(told: [Scene], reader: Person, step: Step, line: Line) -> List<Text> {
-  var parts: List<Text> = [if line.speaker == :you { "You" } else { "Eve" }, line.words]
+fn parts_of(name: Str, told: [Scene], reader: Person, step: Step, line: Line) -> List<Text> {
+  var parts: List<Text> = [if line.speaker == :you { "You" } else { "Eve" }, words_of(name, line)]
   if thought_at(told, reader, step, line) is some(thought) { parts.push(thought) }
   if line.memory is some(memory) {
+    task = named(name, memory.deed.task)
     parts.push(match line.speaker {
-      :her => "You must, on {ordinal(:you, memory.night)} night: {memory.deed.task}"
-      :you => "She must, on {ordinal(reader, memory.night)} night: {memory.deed.task}"
+      :her => "You must, on {ordinal(:you, memory.night)} night: {task}"
+      :you => "She must, on {ordinal(reader, memory.night)} night: {task}"
     })
   }
 
   if line.speaker != reader { return parts }
   parts + kept_by(told, step, line)
-    .map(it => "Kept, from {ordinal(reader, it.said_on)} night: {it.memory.deed.task}")
+    .map(it => "Kept, from {ordinal(reader, it.said_on)} night: {named(name, it.memory.deed.task)}")
 }
 
-fn expect_debts(tab: BrowserTab, told: [Scene], debtor: Person, reader: Person, night: Night) {
+fn expect_debts(
+  tab: BrowserTab,
+  name: Str,
+  told: [Scene],
+  debtor: Person,
+  reader: Person,
+  night: Night,
+) {
   entries = entries_on(told, debtor, reader, night)
   heading = if debtor == :you { "She remembers, so you must" } else { "You remember, so she must" }
   expect tab.texts(css(".debts.by-{debtor.name} h2")) == [heading]
   expect tab.texts(css(".debts.by-{debtor.name} li")) == entries.map(entry => {
     memory = entry.obligation.memory
+    task = named(name, memory.deed.task)
     match entry.standing {
-      :ahead =>
-        "{memory.deed.task} {ordinal(if debtor == :you { :you } else { reader }, memory.night)}"
-      :due => "{memory.deed.task} tonight"
-      :kept => "{memory.deed.task} kept"
+      :ahead => "{task} {ordinal(if debtor == :you { :you } else { reader }, memory.night)}"
+      :due => "{task} tonight"
+      :kept => "{task} kept"
     }
   })
 
@@ -184,15 +203,16 @@ fn expect_sky(tab: BrowserTab, told: [Scene], reader: Person, night: Night) {
   expect tab.texts(css(".stop.current text")) == ["{night}", "{8 - night}"]
 }
 
-fn expect_choices(tab: BrowserTab, offers: [Offer]) {
+fn expect_choices(tab: BrowserTab, name: Str, offers: [Offer]) {
   open = offers.filter(offer => offer.obstacle is none)
-  expect tab.texts(css(".choice:not([disabled]) .prompt")) == open.map(it => it.scene.prompt)
+  expect tab.texts(css(".choice:not([disabled]) .prompt"))
+    == open.map(it => named(name, it.scene.prompt))
   for offer in open.filter(it => it.scene.crossing is not none) {
     expect tab.count(css(".choice [data-keepsake='{offer.scene.name}']")) == 1
   }
 
   expect tab.texts(css(".choice .wording > *"))
-    == offers.flat_map(it => [it.scene.prompt] + note_on(it))
+    == offers.flat_map(it => [it.scene.prompt] + note_on(it)).map(it => named(name, it))
 }
 
 fn note_on(offer: Offer) -> List<Text> {

@@ -1,6 +1,7 @@
 // What a story is made of. A story is a list of scenes, with one for each step.
 import ./deeds { Deed, are_opposed }
 import ./nights { Beat, Night, Person, Step, beat_of, night_of, step_at }
+import ./player { Player, reads_the_same_backward }
 
 // The speaker remembers that the other did this deed on this night.
 pub data Memory { night: Night, deed: Deed }
@@ -13,10 +14,18 @@ pub data Ache { person: Person, thought: Text }
 pub data Line {
   speaker: Person,
   words: Text,
+  // These are said in their place if your name reads the same backward.
+  palindrome_words: Text? = none,
   memory: Memory? = none,
   deeds: List<Deed> = [],
   ache: Ache? = none,
 }
+
+pub fn Line.words_for(self, player: Player) -> Text {
+  if @palindrome_words is some(words) and reads_the_same_backward(player) { words } else { @words }
+}
+
+pub fn Line.for_a_palindrome(self, words: Str) -> Line { Line { ..self, palindrome_words: words } }
 
 pub fn Line.recalls(self, night: Night, deed: Deed) -> Line {
   Line { ..self, memory: Memory { night, deed } }

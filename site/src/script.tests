@@ -2,12 +2,13 @@ import crc
 import ./deeds { Deed }
 import ./nights { Night }
 import ./planner { memories_in, plan_from }
+import ./player { addressed_to, noon }
 
 test "no two scenes share a name" {
   expect Set.of(scenes.map(scene => scene.name)).size == scenes.size
 }
 
-// Each name that a save or a link may hold, with a checksum of its lines. Add a row for a new
+// Each name that a save or a link may hold, with a checksum of Noon's lines. Add a row for a new
 // scene, and never remove one. Change a checksum only to reword a scene, which changes it for
 // everyone.
 const released: List<(Text, u32)> = [
@@ -57,11 +58,24 @@ const released: List<(Text, u32)> = [
 test "each name stands for the lines that it always has" {
   for (name, checksum) in released {
     lines = (scene_named(name) else panic("{name} has gone")).lines
-    spoken = lines.map(line => "{line.speaker.name}: {line.words}").join("\n")
+    spoken = lines
+      .map(line => "{line.speaker.name}: {addressed_to(noon, line.words_for(noon))}")
+      .join("\n")
     expect (name, crc.crc32(0, spoken)) == (name, checksum)
   }
 
   expect scenes.map(scene => scene.name).sorted() == released.map(it => it.0).sorted()
+}
+
+test "only the joke, and what quotes it, says Noon to somebody else" {
+  words = scenes.flat_map(scene => scene.lines.map(line => line.words_for("Anna")))
+  expect words.filter(it => it.contains("Noon")) == [
+    "Noon you all my life.",
+    "Noon who?",
+    "Noon.",
+    "You once had to say “Noon who?” for a joke. I think about it constantly.",
+  ]
+  expect Deed.all.filter(deed => deed.task.contains("Noon")) == [:play_along]
 }
 
 test "the two take turns to speak" {
@@ -140,7 +154,7 @@ table telltale(deed: Deed) -> Str {
   :quote_her       => "words"
   :say_goodbye     => "said goodbye"
   :repay           => "owed"
-  :name_you        => "called me Noon"
+  :name_you        => "called me <name>"
   :name_herself    => "your name"
   :call_out        => "I’m right here"
   :hold_on         => "let go"

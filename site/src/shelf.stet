@@ -4,11 +4,18 @@ import unicode
 import ./friendship { Friendship }
 import ./nights { Night }
 import ./offers { resume }
+import ./player { Player, noon }
 
 pub const capacity = 12
 
 // One that has never been renamed is called by its number.
-pub data Save { scenes: List<Text> = [], name: Text? = none, branched_on: Night? = none }
+pub data Save {
+  scenes: List<Text> = [],
+  name: Text? = none,
+  branched_on: Night? = none,
+  player: Player = noon,
+}
+
 pub Save is Json { is_saved = true }
 
 // This is none if the save is unreadable.

@@ -45,6 +45,14 @@ test "a name has 1 to 40 characters after trimming" {
   expect name_from(letter.repeat(41)) is none
 }
 
+test "a save keeps any player's name, and one from before there were names is Noon's" (
+  typed: Text,
+) {
+  save = Save { scenes: ["a"], player: player.player_from(typed) else noon }
+  expect json.decode<Save>(json.encode(save)) == save
+  expect json.decode<Save>(`{"scenes":["a"]}`).player == "Noon"
+}
+
 test "a save is unreadable if it's empty, names an unknown scene or breaks a rule" {
   expect saved(["1 arrival", "1 ask again 1"]).friendship()?.steps_taken == 2
   expect saved([]).friendship() is none and saved(["1 arrival", "nonsense"]).friendship() is none

@@ -8,7 +8,7 @@ const greetings: List<Scene> = [
   arrival(1, [
     you("Hello? Is somebody there?")
       .hurts(:her, "The last thing I ever hear you say. I go on answering, all the way up."),
-    eve("I’m here, Noon. I’m right here.").does([:name_you, :call_out]),
+    eve("I’m here, <name>. I’m right here.").does([:name_you, :call_out]),
     you("I’m sorry. I don’t know you.")
       .hurts(:her, "I said it to you first. I had no idea what I was holding."),
     eve("Eve. It’s the same from either end.").does([:name_herself]),

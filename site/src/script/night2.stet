@@ -10,7 +10,7 @@ const greetings: List<Scene> = [
       .hurts(:her, "All that I’ve had, and it hung on whether you minded the rain."),
     eve("I’ll keep the lamp lit either way.").does([:promise_lamp]),
     you("Ten years is a lot to ask of anyone."),
-    eve("You’ll see, Noon. You have so much time.").does([:promise_time]),
+    eve("You’ll see, <name>. You have so much time.").does([:promise_time]),
   ]),
   parting(2, [
     you("I might come again. I’m not promising.")
@@ -84,9 +84,9 @@ const confessions: List<Scene> = [
       .hurts(:her, "I had been saving something up to tell you. I put it away."),
   ]),
   confession(2, "name", [
-    you("You called me Noon, that first night. I thought you were mad.").recalls(1, :name_you),
+    you("You called me <name>, that first night. I thought you were mad.").recalls(1, :name_you),
     eve("Does it bother you?"),
-    you("Noon is what I call myself, when nobody’s listening.")
+    you("<name> is what I call myself, when nobody’s listening.")
       .hurts(:her, "And all my life I thought it was your name."),
   ]),
   confession(2, "weathervane", [

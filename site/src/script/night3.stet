@@ -14,7 +14,7 @@ const greetings: List<Scene> = [
   ]),
   parting(3, [
     you("Stay a little longer.").hurts(:her, "It’s the last time that you’ll ask. I can tell."),
-    eve("I’m dragging both feet, Noon.").does([:drag_feet]),
+    eve("I’m dragging both feet, <name>.").does([:drag_feet]),
     you("That moon of yours goes too fast."),
   ]),
 ]

@@ -68,7 +68,7 @@ const questions: List<Scene> = [
     [
       you("Nothing could come near tonight.")
         .hurts(:her, "And you’ve seen all the nights that I have left."),
-      eve("Look at the fireflies, Noon."),
+      eve("Look at the fireflies, <name>."),
     ],
   ),
 ].flatten()

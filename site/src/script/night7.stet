@@ -15,7 +15,8 @@ const greetings: List<Scene> = [
   ]),
   parting(7, [
     eve("Your name?"),
-    you("Noon. It’s the same from either end."),
+    you("<name>. You’ll have it by heart.")
+      .for_a_palindrome("<name>. It’s the same from either end."),
     eve("I’m sorry. I don’t know you.")
       .hurts(:you, "You said it to her first. You had no idea what you were holding."),
     you("I’m here, Eve. I’m right here."),

@@ -1,5 +1,6 @@
 // The notation that the script is written in. She hears each scene from its last line to its
-// first, so read a new scene both ways before you add it.
+// first, so read a new scene both ways before you add it. Write <name> where the player's name
+// goes.
 import ../nights { Night }
 import ../scene { Ache, Answer, Crossing, Keepsake, Line, Memory, Scene, Way }
 

@@ -5,6 +5,7 @@ import ../loans { aloft_after }
 import ../nights { Person }
 import ../picture/chart { Chart }
 import ../wording { counted_by }
+import ./words { Words }
 
 pub view Accounts() {
   live yours = entries_on(game.friendship.told(), :you, game.reader, game.night)
@@ -42,7 +43,7 @@ view Debts(debtor: Person, entries: [Entry], heading: Str, hint: Str) {
     <ul>
       for entry in entries {
         <li class={entry.standing.name}>
-          <span>"{entry.obligation.memory.deed.task} "</span>
+          <span><Words words={entry.obligation.memory.deed.task}/>" "</span>
           <small>
             match entry.standing {
               :ahead => "{counted_by(counter, entry.obligation.memory.night)}"

@@ -8,6 +8,7 @@ import ../planner { memories_in }
 import ../scene { Scene }
 import ../wording { counted_by }
 import ./bar
+import ./words { Words }
 
 pub view Choices(step: Step) {
   live offers = offers_for(game.friendship)
@@ -22,8 +23,8 @@ pub view Choices(step: Step) {
         on.click={pick(step, offer.scene)}
       >
         <span class="wording">
-          <span class="prompt">{offer.scene.prompt}</span>
-          if note_on(offer) is some(note) { <small>{note}</small> }
+          <span class="prompt"><Words words={offer.scene.prompt}/></span>
+          if note_on(offer) is some(note) { <small><Words words={note}/></small> }
         </span>
         if @tried.has(offer.scene.prompt) { <span class="tried">"Tried"</span> }
         if offer.obstacle is none and offer.scene.crossing is some(crossing) {

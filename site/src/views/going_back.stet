@@ -2,6 +2,7 @@
 import ../branching { had_another_choice }
 import ../game
 import ../nights { Step }
+import ../player { addressed_to }
 
 // This sits on the rule above the choice's lines, so it takes no room from them.
 pub view WayBack(step: Step) {
@@ -9,7 +10,11 @@ pub view WayBack(step: Step) {
 
   <div class="way-back">
     if had_another_choice(game.friendship, step) {
-      <button class="plain" aria-label="Choose differently: {made.prompt}" on.click={enter(step)}>
+      <button
+        class="plain"
+        aria-label="Choose differently: {addressed_to(game.player, made.prompt)}"
+        on.click={enter(step)}
+      >
         "Choose differently"
       </button>
     } else {

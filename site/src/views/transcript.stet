@@ -8,6 +8,7 @@ import ../reading { Passage }
 import ../scene { Line, Memory }
 import ../script/narration
 import ../wording { counted_by, name_of }
+import ./words { Words }
 
 pub view Exchange(passage: Passage) {
   <section class="exchange" id="step-{passage.step}" tabindex="-1">
@@ -33,13 +34,13 @@ view SpokenLine(step: Step, line: Line, position: Int) {
     style.animation-delay="{position * 280}ms"
   >
     <span class="speaker">{name_of(line.speaker)}</span>
-    <p class="words">{line.words}</p>
+    <p class="words"><Words words={line.words_for(game.player)}/></p>
     if @thought is some(thought) { <p class="thought">{thought}</p> }
     if line.memory is some(memory) { <Binding debtor={line.speaker.other()} memory={memory}/> }
     for obligation in @kept {
       <p class="tag kept by-{obligation.debtor.name}">
         "Kept, from {counted_by(game.reader, obligation.said_on)} night: "
-        <b>{obligation.memory.deed.task}</b>
+        <b><Words words={obligation.memory.deed.task}/></b>
       </p>
     }
   </div>
@@ -51,6 +52,6 @@ view Binding(debtor: Person, memory: Memory) {
       :you => "You must, on {counted_by(:you, memory.night)} night: "
       :her => "She must, on {counted_by(game.reader, memory.night)} night: "
     }
-    <b>{memory.deed.task}</b>
+    <b><Words words={memory.deed.task}/></b>
   </p>
 }

@@ -1,0 +1,11 @@
+// Words from the script, with your name wherever it goes.
+import ../game
+import ../player { name_mark }
+
+// The <bdi> keeps a name that's written from right to left apart from the words around it.
+pub view Words(words: Str) {
+  for at, part in words.split_text(name_mark) key at {
+    if at > 0 { <bdi>{game.player}</bdi> }
+    "{part}"
+  }
+}
