@@ -96,6 +96,7 @@ live number: Int? = match @source {
 }
 
 live save: Save? = if @number is some(number) { @shelf.saves.get(number) } else { none }
+live sent = if @source is :sent(link) { read_link(link) } else { none }
 
 pub live title: Text? = if @number is some(number) { @save?.title(number) } else { none }
 pub live gone_back_to = @bookmark.gone_back_to
@@ -104,7 +105,7 @@ pub live gone_back_to = @bookmark.gone_back_to
 live whole = match @source {
   :fresh => some(first_meeting())
   :shelved(_) => @save?.friendship()
-  :sent(link) => read_link(link)
+  :sent(_) => @sent?.friendship
 }
 
 live opened: Friendship? = match (@whole, @gone_back_to) {
@@ -113,7 +114,7 @@ live opened: Friendship? = match (@whole, @gone_back_to) {
 }
 
 pub live friendship = @opened else first_meeting()
-pub live player: Player = @save?.player else noon
+pub live player: Player = @save?.player else @sent?.player else noon
 
 tested claim is_at_rest(@friendship)
 
@@ -157,7 +158,7 @@ fn shelve(new_save: Save) {
 
 pub fn keep() {
   sync()
-  kept = @shelf.keep(@friendship.told().map(told => told.name)) else fail ShelfIsFull {}
+  kept = @shelf.keep(@friendship.told().map(told => told.name), @player) else fail ShelfIsFull {}
   mark(Bookmark { ..@bookmark, source: :shelved(kept) })
   sync()
 }

@@ -1,11 +1,33 @@
 // A finished story as the text that goes after the # of a link. Each scene, greetings included, is
 // eight hex digits that come from its name alone, so the rest of the script is free to change.
+//
+// Unless you're Noon, the story comes after your name in hex and a dash. If the name came last, a
+// link that was cut short could be read as Noon's.
 import codec
 import fnv
 import ./friendship { Friendship }
 import ./nights { step_count }
+import ./player { Player, noon }
 import ./scene { Scene }
 import ./script
+
+pub data Sent { friendship: Friendship, player: Player }
+
+pub fn link_to(story: [Scene], player: Player) -> Text {
+  if player == noon { write_story(story) } else { "{codec.hex(player)}-{write_story(story)}" }
+}
+
+pub fn read_link(link: Str) -> Sent? {
+  claim if result is some(sent) { sent.friendship.steps_taken == step_count }
+  claim terminates
+  claim never panics except ["deep recursion"]
+
+  (name, some(story)) = link.cut('-')
+    else return Sent { friendship: try read_story(link), player: noon }
+
+  bytes = try codec.from_hex(name)
+  Sent { friendship: try read_story(story), player: try Player.of(try bytes.utf8()) }
+}
 
 fn code_of(scene: Scene) -> u32 { fnv.hash_32(scene.name) }
 
@@ -15,7 +37,7 @@ spec fn holds(link: Str, story: [Scene]) -> Bool {
     and every step, scene in story { bytes.be32(4 * step) == code_of(scene) }
 }
 
-pub fn link_to(story: [Scene]) -> Text {
+fn write_story(story: [Scene]) -> Text {
   claim result.size == 8 * story.size
   claim holds(result, story)
 
@@ -31,7 +53,7 @@ pub fn link_to(story: [Scene]) -> Text {
 }
 
 // This is none unless the link holds a whole story that keeps the rules.
-pub fn read_link(link: Str) -> Friendship? {
+fn read_story(link: Str) -> Friendship? {
   claim if result is some(sent) { sent.steps_taken == step_count and holds(link, sent.told()) }
   claim if result is some(sent) {
     every scene in sent.told() { has_its_own_code(script.scenes, scene) }
@@ -62,9 +84,11 @@ spec fn has_its_own_code(scenes: [Scene], scene: Scene) -> Bool {
   every other in scenes { code_of(other) != code_of(scene) or other == scene }
 }
 
-// The harm to rule out is a link that shows a story which its sender never saw.
-pub proof fn a_link_is_its_senders_story(sender: Friendship) {
+// The harm to rule out is a link that shows a story, or a name, which its sender never saw.
+pub proof fn a_link_is_its_senders_story(sender: Friendship, player: Player) {
   require sender.script.value == script.scenes
-  claim link_to(sender.told()).size <= 280
-  claim if read_link(link_to(sender.told())) is some(sent) { sent.told() == sender.told() }
+  claim link_to(sender.told(), player).size <= if player == "Noon" { 280 } else { 441 }
+  claim if read_link(link_to(sender.told(), player)) is some(sent) {
+    sent.friendship.told() == sender.told() and sent.player == player
+  }
 }

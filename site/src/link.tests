@@ -1,4 +1,5 @@
 import ./coherence { is_coherent }
+import ./player { player_from }
 import ./players { played_at_random }
 
 fn story_of(names: [Text]) -> List<Scene> {
@@ -23,11 +24,33 @@ pub fn forged_link() -> Text {
   var story = copy long_story
   story[27] = long_story[32]
   story[32] = story_of(["7 give view"])[0]
-  link_to(story)
+  link_to(story, noon)
 }
 
+pub const sams_link = "53616d-{long_link}"
+
+fn story_in(link: Str) -> List<Scene>? { (try read_link(link)).friendship.told() }
+
 test "a link that has been sent goes on meaning the same story" {
-  expect read_link(long_link)?.told() == long_story and link_to(long_story) == long_link
+  (link, player): (Text, Player) = each((long_link, "Noon"), (sams_link, "Sam"))
+  expect story_in(link) == long_story and read_link(link)?.player == player
+  expect link_to(long_story, player) == link
+}
+
+test "a link carries any name" (typed: Text) {
+  player = player_from(typed) else noon
+  expect read_link(link_to(long_story, player))?.player == player
+}
+
+test "a link carries the longest name, and one with a dash or a #" {
+  player: Player = each("🧣".repeat(20), "Mary-Ann #2", "-", "noon")
+  link = link_to(long_story, player)
+  expect story_in(link) == long_story and read_link(link)?.player == player and link.size < 498
+}
+
+test "a link whose name couldn't have been given can't be read" {
+  name: Text = each("", "5", "zz", "ff", "20", "2053", "57".repeat(21), "53-53")
+  expect read_link("{name}-{long_link}") is none
 }
 
 test "each scene is found by its code, wherever it is in the script" {
@@ -40,15 +63,16 @@ test "each scene is found by its code, wherever it is in the script" {
 test "any finished story is read back from its link" {
   for seed in 0..100 {
     story = played_at_random(seed).plan
-    expect read_link(link_to(story))?.told() == story
+    expect story_in(link_to(story, noon)) == story
   }
 }
 
 test "a link that's cut short, unfinished, too long or against the rules can't be read" {
-  for size in 0..long_link.size { expect read_link(long_link.first_bytes(size)) is none }
-  expect read_link(long_link + link_to(long_story[34..])) is none
-  expect read_link(long_link.replace("a", "z")) is none
-  expect read_link(forged_link()) is none
+  link = each(long_link, sams_link)
+  for size in 0..link.size { expect read_link(link.first_bytes(size)) is none }
+  expect read_link(link + link_to(long_story[34..], noon)) is none
+  expect read_link(link.replace("a", "z")) is none
+  expect read_link(link.replace(long_link, forged_link())) is none
 }
 
 test "with any one scene swapped for another, a link is read just if the story keeps the rules" {
@@ -57,7 +81,7 @@ test "with any one scene swapped for another, a link is read just if the story k
     for scene in script.scenes {
       var story = copy long_story
       story[step] = scene
-      expect (read_link(link_to(story))?.told() == story) == is_coherent(story)
+      expect (story_in(link_to(story, noon)) == story) == is_coherent(story)
     }
   }
 }

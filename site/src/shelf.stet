@@ -65,19 +65,23 @@ pub fn Shelf.add(edit self, take save: Save) -> Int? {
   @last_number
 }
 
-// Returns the number of the friendship that has this very story, adding one if there's none.
-pub fn Shelf.keep(edit self, scenes: [Text]) -> Int? {
-  spec is_there = any _, save in old @saves { save.scenes == scenes }
+// Returns the number of the friendship that has this very story and player, adding one if there's
+// none.
+pub fn Shelf.keep(edit self, scenes: [Text], player: Player) -> Int? {
+  spec is_there = any _, save in old @saves { save.scenes == scenes and save.player == player }
   claim (result is none) == (not is_there and old @saves.size >= 12)
   claim if is_there or result is none { identical(self, old self) }
-  claim if result is some(number) { @saves.get(number)?.scenes == scenes }
+  claim if result is some(number) {
+    @saves.get(number)?.scenes == scenes and @saves.get(number)?.player == player
+  }
+
   claim every number, save in old @saves { @saves.get(number) == save }
 
   for number, save in @saves {
-    if save.scenes == scenes { return number }
+    if save.scenes == scenes and save.player == player { return number }
   }
 
-  @add(Save { scenes })
+  @add(Save { scenes, player })
 }
 
 // The next three are told the save as it was shown, since another tab may have changed it.

@@ -9,7 +9,7 @@ pub view Bar() {
   <div class="bar">
     if not game.is_at_shelf and game.title is some(title) { <p class="name">{title}</p> }
     if game.is_over and not game.is_at_shelf {
-      link = link_to(game.friendship.told())
+      link = link_to(game.friendship.told(), game.player)
       <CopyLink key={link} link={link}/>
     }
     if game.is_at_shelf or game.has_begun {

@@ -1,5 +1,5 @@
 import test_tabs { BrowserTab, css, open_tab, role }
-import ../link { forged_link, long_link }
+import ../link { forged_link, long_link, sams_link }
 import ../page_steps {
   forget, go_back, listed, long_game, open, pick, play, read_through, with_shelf,
 }
@@ -70,6 +70,29 @@ test "keeping a link shelves it once, and then you can go back in it" {
   go_back(tab, 1, "Lend her your red scarf")
   pick(tab, "Offer her a handshake")
   expect listed(tab)[2..] == ["Friendship 3: Night 1 · branched on night 1"]
+}
+
+test "a link shows its sender's name, which keeping it keeps and sends on" {
+  tab = with_shelf([21])
+  for _ in 0..2 {
+    tab.visit("/#{sams_link}")
+    lines = both_readings(tab)
+    expect lines.count(line => line == "Sam. You’ll have it by heart.") == 2
+    tab.click("Read it in your order")
+    tab.click("Keep it")
+    tab.reload()
+    expect both_readings(tab) == lines
+
+    // Noon's friendship has the same scenes, but not the same lines.
+    expect listed(tab) == ["Friendship 1: Finished", "Friendship 2: Finished"]
+  }
+
+  tab.click("Copy link")
+  expect tab.value("Link").ends_with("/#{sams_link}")
+  tab.visit("/#{long_link}")
+  expect tab.is_visible("I’m here, Noon. I’m right here.")
+  tab.click("Keep it")
+  expect tab.texts(css(".bar .name")) == ["Friendship 1"]
 }
 
 test "a full shelf refuses a new link until there's room, but opens one that it has" {
