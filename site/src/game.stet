@@ -19,6 +19,8 @@ pub var shelf = copy @stored
 
 live other_tabs = storage.watch(saves.key_prefix, on.outside_change: sync())
 live last_played = storage.slot("last played", 1, shows_notice: false)
+live last_climbed = storage.slot("last climbed as", noon, shows_notice: false)
+pub live last_player: Player = @last_climbed.value
 
 // Takes in other tabs' saves, and saves this one's changes. It comes before each change as well as
 // after, since a tab may not have heard of the others.
@@ -43,6 +45,8 @@ data Bookmark {
   source: Source? = none,
   gone_back_to: Step? = none,
   is_at_shelf: Bool = false,
+  // A fresh friendship has no save to keep this in.
+  player: Player = noon,
 }
 
 Bookmark is Json
@@ -114,7 +118,7 @@ live opened: Friendship? = match (@whole, @gone_back_to) {
 }
 
 pub live friendship = @opened else first_meeting()
-pub live player: Player = @save?.player else @sent?.player else noon
+pub live player: Player = @save?.player else @sent?.player else @bookmark.player
 
 tested claim is_at_rest(@friendship)
 
@@ -124,13 +128,18 @@ pub live is_missing = @number is not none and @save is none
 pub live is_at_shelf = @bookmark.is_at_shelf or not (@has_story or @is_sent)
 pub live is_saved = @shelf.saves == @stored.saves and not @place.has_failed
 pub live can_go_back = @number is not none and @reader == :you
-pub live has_begun = @has_story and (@friendship.steps_taken > 1 or @bookmark.night == 1)
+pub live has_begun = @has_story and (@source != :fresh or @bookmark.night == 1)
 pub live is_over = @friendship.next_step() is none
 pub live latest_night = night_of(@friendship.steps_taken - 1)
 pub live night: Night = min(@bookmark.night else @latest_night, @latest_night)
 pub live reader: Person = if @is_over and @bookmark.is_in_her_order { :her } else { :you }
 
 pub data ShelfIsFull {}
+
+pub fn climb(name: Player) {
+  @last_climbed.set(name)
+  mark(Bookmark { source: :fresh, night: 1, player: name })
+}
 
 pub fn play(scene: Scene) {
   next = choose(@friendship, scene) else return
@@ -178,6 +187,7 @@ pub fn stop_going_back() {
 pub fn begin_another() {
   sync()
   if @shelf.is_full() { fail ShelfIsFull {} }
+  @last_climbed.read_again()
   mark(Bookmark { source: :fresh })
 }
 

@@ -106,6 +106,13 @@ pub fn begin() -> BrowserTab {
   tab
 }
 
+pub const name_field = "What do you call yourself?"
+
+pub fn climb_as(tab: BrowserTab, name: Str) {
+  tab.type(name_field, name)
+  tab.click("Climb the tower")
+}
+
 pub fn pick(tab: BrowserTab, prompt: Str) { tab.click(css(".prompt", text: prompt)) }
 
 // Plays that game as far as the first choice of this night.

@@ -8,7 +8,7 @@ import ./ledger { entries_on, kept_by }
 import ./loans { aloft_after }
 import ./nights { Night, Person, Step }
 import ./offers { Offer, choose, first_meeting, offers_for }
-import ./page_steps { pick }
+import ./page_steps { climb_as, pick }
 import ./players { played_at_random }
 import ./scene { Line, Scene }
 import ./script
@@ -16,22 +16,28 @@ import ./script/narration
 
 with test_tabs
 
+// The rules aren't told the name, so this also shows that it changes nothing but words.
+const player_names: List<Text> = ["Noon", "Sam", "Noon who?", "<name>", "<i>$&</i>"]
+
 test "the page shows what the rules say, in games that between them play every scene" {
   set_time_limit(300s)
   stories = List.filled_by(300, seed => played_at_random(seed).plan)
-  var played = Set<Text>()
+  var played = Set<Text>(), games = 0
   while played.size < script.scenes.size {
     story = stories.max_by(it => it.count(scene => not played.has(scene.name)))
       else panic("there are 300")
     expect story.any(scene => not played.has(scene.name))
     tab = open_tab("/", browser: "game {played.size}")
-    name = "Noon"
+    name = player_names[games % player_names.size]
+    games += 1
     play(tab, name, story)
     tab.reload()
     reread(tab, name, story)
     tab.close()
     for scene in story { played.add(scene.name) }
   }
+
+  expect games >= player_names.size
 }
 
 fn named(name: Str, words: Str) -> Text { words.replace("<name>", name) }
@@ -46,7 +52,7 @@ fn words_of(name: Str, line: Line) -> Text {
 
 fn play(tab: BrowserTab, name: Str, story: [Scene]) {
   var friendship = first_meeting()
-  tab.click("Climb the tower")
+  climb_as(tab, name)
   for night in 1..=7 {
     if night > 1 { tab.click("Wait ten years") }
     for heading in ["What do you ask?", "What do you give?", "What do you confess?"] {

@@ -1,5 +1,7 @@
 // The first screen.
-import ./turning { Onward }
+import ../game
+import ../player { longest_name, player_from }
+import ./turning { go_to_top }
 
 pub view Welcome() {
   <article>
@@ -17,6 +19,42 @@ pub view Welcome() {
       <dd>"Whatever you remember, she will have to live."</dd>
     </dl>
     <p class="lead">"Afterward, read the very same words as she heard them."</p>
-    <Onward reader={:you} night={1}>"Climb the tower"</Onward>
+    <WayIn/>
   </article>
+}
+
+view WayIn() {
+  var typed: Text = game.last_player
+  var is_refused = false
+
+  fn climb() {
+    player = player_from(@typed) else {
+      @is_refused = true
+      return Window.focus("player")
+    }
+
+    game.climb(player)
+    go_to_top()
+  }
+
+  <form on.submit={climb()}>
+    <label>
+      "What do you call yourself?"
+      <input
+        id="player"
+        dir="auto"
+        spellcheck="false"
+        aria-invalid={@is_refused}
+        aria-describedby={if @is_refused { some("too-long") } else { none }}
+        value={edit @typed}
+        on.input={@is_refused = false}
+      />
+    </label>
+    if @is_refused {
+      <p class="problem" id="too-long" role="alert">
+        "That’s too long. A name can have up to {longest_name} characters."
+      </p>
+    }
+    <button class="onward">"Climb the tower"</button>
+  </form>
 }

@@ -1,17 +1,13 @@
-import json
-import test_tabs { BrowserTab, css, open_blank_tab }
-import ../page_steps { go_back, long_game, open, pick, play }
-import ../player { Player }
-import ../shelf { Save }
+import test_tabs { BrowserTab, css, open_tab }
+import ../page_steps { climb_as, go_back, long_game, pick, play }
 
 with test_tabs
 
 // A browser in which this player has made the long game's first choice.
-fn saved_as(player: Player) -> BrowserTab {
-  tab = open_blank_tab()
-  save = Save { scenes: ["1 arrival", "1 ask again 1"], player }
-  tab.store(:local, "friendship", json.encode(save))
-  tab.visit("/")
+fn begun_as(player: Str) -> BrowserTab {
+  tab = open_tab("/")
+  climb_as(tab, player)
+  play(tab, long_game[..1])
   tab
 }
 
@@ -20,7 +16,7 @@ fn said(tab: BrowserTab) -> List<Text> { tab.texts(css(".words")) }
 const mad = "You called me Sam, that first night. I thought you were mad."
 
 test "your name is in the lines, the choices, their notes and the promises, but not in the joke" {
-  tab = saved_as("Sam")
+  tab = begun_as("Sam")
   play(tab, long_game[1..5])
   expect said(tab).has("You’ll see, Sam. You have so much time.")
   expect tab.texts(css("#step-7 .words"))[..3] == ["Noon you all my life.", "Noon who?", "Noon."]
@@ -43,13 +39,13 @@ test "your name is in the lines, the choices, their notes and the promises, but 
 }
 
 test "your name is the same from either end only if it is, in both orders, and hers always is" {
-  (player, line): (Player, Text) = each(
+  (player, line): (Text, Text) = each(
     ("Sam", "Sam. You’ll have it by heart."),
     ("Anna", "Anna. It’s the same from either end."),
     ("Noon", "Noon. It’s the same from either end."),
   )
 
-  tab = saved_as(player)
+  tab = begun_as(player)
   play(tab, long_game[1..])
   expect tab.texts(css("#step-34 .words"))[1] == line
   tab.click("Her order")
@@ -59,7 +55,7 @@ test "your name is the same from either end only if it is, in both orders, and h
 }
 
 test "a branch has its friendship's name" {
-  tab = saved_as("Sam")
+  tab = begun_as("Sam")
   go_back(tab, 1, "Will I see you again?")
   expect said(tab)[1] == "I’m here, Sam. I’m right here."
   pick(tab, "Are we friends, where you come from?")
@@ -70,7 +66,7 @@ test "a branch has its friendship's name" {
 
 test "the widest name fits a small phone in a line, a choice, a note and a promise" {
   set_time_limit(120s)
-  tab = saved_as("W".repeat(20))
+  tab = begun_as("W".repeat(20))
   tab.resize(320, 640)
   expect not tab.overflows_horizontally(css("html"))
   play(tab, long_game[1..5])
