@@ -18,9 +18,9 @@ pub fn player_from(typed: Str) -> Player? {
   if trimmed.is_empty() { noon } else { Player.of(trimmed) }
 }
 
-// Letters are taken as a reader sees them, so an accent stays on its own.
+// Letters are taken as a reader sees them, so an accent stays on its letter.
 pub fn reads_the_same_backward(player: Player) -> Bool {
-  letters = unicode.graphemes(player).list().map(letter => unicode.nfc(unicode.fold_full(letter)))
+  letters = unicode.graphemes(player).list().map(letter => unicode.fold_simple(letter))
   letters == letters.reversed()
 }
 

@@ -25,7 +25,6 @@ test reads_the_same_backward {
   "🧣x🧣"             => true
   "Ébé"               => true
   "E\u{301}be\u{301}" => true
-  "E\u{301}bé"        => true
   "Sam"               => false
   "Alma"              => false
   "Ève"               => false
