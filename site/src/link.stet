@@ -92,3 +92,12 @@ pub proof fn a_link_is_its_senders_story(sender: Friendship, player: Player) {
     sent.friendship.told() == sender.told() and sent.player == player
   }
 }
+
+// Nor may one that's cut short lose the name, and pass for somebody else's.
+pub proof fn a_link_cut_short_is_refused(sender: Friendship, player: Player, start: Str) {
+  spec link = link_to(sender.told(), player)
+
+  require link.starts_with(start) and start.size < link.size
+
+  claim read_link(start) is none
+}

@@ -23,6 +23,11 @@ pub fn Save.friendship(self) -> Friendship? {
   if @scenes.is_empty() { none } else { resume(@scenes) }
 }
 
+// Choices, answers and promises all come from the friendship, so a name can't change them.
+pub proof fn a_name_changes_no_story(save: Save, player: Player) {
+  claim Save { ..save, player }.friendship() == save.friendship()
+}
+
 pub fn Save.title(self, number: Int) -> Text { @name else "Friendship {number}" }
 
 pub type Name = Text where 1 <= unicode.grapheme_count(it) <= 40
