@@ -1,5 +1,5 @@
 #!/usr/bin/env -S python3 -B
-"""The built page copes with twelve friendships, a real link, and storage that's really full."""
+"""The built page copes with twelve friendships, the longest link, and storage that's really full."""
 import json
 
 from support.chromium import open_site
@@ -13,6 +13,8 @@ STORY = [
     "6 arrival", "6 ask lonely 1", "6 give tune", "6 confess goose", "6 parting",
     "7 arrival", "7 ask frightened 1", "scarf down", "7 confess goodbye", "7 parting",
 ]
+
+PLAYER = "🧣" * 20
 
 FILL_STORAGE = """
   for (let size = 1 << 22; size >= 1; size >>= 1) {
@@ -35,7 +37,7 @@ def name_of(number):
 with open_site() as page:
     for number in range(1, 13):
         key = "friendship" if number == 1 else f"friendship/{number}"
-        save = {"scenes": STORY[:2] if number == 1 else STORY, "name": name_of(number)}
+        save = {"scenes": STORY[:2] if number == 1 else STORY, "name": name_of(number), "player": PLAYER}
         page.run(f"localStorage[{json.dumps(key)}] = {json.dumps(json.dumps(save))}")
 
     page.call("Page.reload")
@@ -59,4 +61,4 @@ with open_site() as page:
     page.call("Page.navigate", url=link)
     page.wait_until("!!document.querySelector('.notice')")
     press(page, "Keep it", then="Friendship 1")
-    assert json.loads(page.run("localStorage.friendship")) == {"scenes": STORY, "player": "Noon"}
+    assert json.loads(page.run("localStorage.friendship")) == {"scenes": STORY, "player": PLAYER}
