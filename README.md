@@ -36,7 +36,7 @@ These must always hold:
 
 **The shelf** keeps up to twelve friendships, which can be opened, renamed or forgotten. One joins it at its first new choice, as "Friendship 1", "Friendship 2" and so on, and no number is reused. A save from before there was a shelf is "Friendship 1".
 
-- A name has 1 to 40 characters after trimming, counted as a reader sees them. Two friendships may share one.
+- A friendship's name has 1 to 40 characters after trimming, counted as a reader sees them. Two friendships may share one.
 - With twelve on the shelf, "Begin another" and "Keep it" are refused at once. You can still go back and look, and it's the choice that's refused.
 - An unreadable friendship takes up a place, and can only be forgotten.
 - A friendship is listed under the night of its next choice.
@@ -66,11 +66,12 @@ A `Friendship` always holds one whole story of seven nights, of which you've see
 - **Gifts make sense in both directions.** At any moment, you, counting from your start, and she, counting from hers, agree on which keepsakes are on the moon. The page's list for the gap after a night has just those, in either order, and none at either end.
 - **Both readings have exactly the same spoken lines.** Your seven pages are the lines that were played, each once and in its place. Her seven, from your last night to your first, are those in reverse.
 - **The lists of promises are true.** They have each memory that the reader has heard so far, once, in the order of the nights on which they fall due, and nothing else. One that's marked "kept" was done, and one that's marked "tonight" is still to do on that night.
-- **A change to the shelf touches one friendship.** Adding, playing on, renaming, keeping and forgetting each leave every other as it was. Playing only adds to a story, and only to the one that was shown. A new friendship is refused just when there are twelve, and gets a number above any that the shelf has counted. That the page names the right friendship, and that the count outlasts a reload, is only tested.
+- **A name changes no story.** A save gives the same friendship whatever your name in it, and the choices, answers and promises are worked out from that alone. What you type is refused just when it's over 20 code points after trimming, and is otherwise kept as it is, or is "Noon" if it's empty. Putting it into the words is only tested.
+- **A change to the shelf touches one friendship.** Adding, playing on, renaming, keeping and forgetting each leave every other as it was. Playing only adds to a story, and only to the one that was shown. Neither playing nor renaming changes your name in it. A new friendship is refused just when there are twelve, and gets a number above any that the shelf has counted. That the page names the right friendship, and that the count outlasts a reload, is only tested.
 - **The page forgets a friendship only after you've said yes to a warning,** and saving never removes one. This rests on Stet's experimental model of a page. That the warning names the same friendship, and that no other code overwrites a save, is only tested.
-- **Catching up with other tabs loses nobody's choices.** Every story that they've saved is kept, as is every unsaved one of this tab's, unless it has been forgotten, in which case it stays so. Keeping names, and reading and writing the browser's storage, are only tested.
+- **Catching up with other tabs loses nobody's choices.** Every story that they've saved is kept, as is every unsaved one of this tab's, unless it has been forgotten, in which case it stays so. Each keeps its player's name. Keeping the friendships' own names, and reading and writing the browser's storage, are only tested.
 - **Going back gives just the scenes before that choice.** It's known exactly whether another choice is open there, and which the shelf's readable friendships have made. That the offers are the same as they were at the time is only tested.
-- **A link that can be read is its sender's story,** whole and within the rules, and it has at most 280 characters after the `#`. Reading any text as a link ends without a panic, short of running out of stack or memory. That a good link can be read, and still can once the script has changed, is only tested.
+- **A link that can be read is its sender's story,** whole, within the rules and with its sender's name, and one that's cut short can't be read. It has at most 441 characters after the `#`, or 280 for Noon. Reading any text as a link ends without a panic, short of running out of stack or memory. That a good link can be read, and still can once the script has changed, is only tested.
 
 ## Where the proofs stop
 
@@ -88,12 +89,14 @@ A `Friendship` always holds one whole story of seven nights, of which you've see
 
 - The script has a whole story in it, and every scene can be reached.
 - A choice is barred only when the story couldn't be finished, and its reason is the real cause. The offers are compared with a brute-force model at every combination of step, promises owed and their order, keepsakes crossed and things that you could yet mention that a player can reach, about 45,000 in all. Games that differ only in other ways are tried once.
-- The page draws what the rules say: lines, speakers, promises, choices, reasons, the chart and what's on the moon. It's read back after every choice and on every night of both readings, in games that between them play every scene.
+- The page draws what the rules say: lines, speakers, promises, choices, reasons, the chart and what's on the moon. It's read back after every choice and on every night of both readings, in games that between them play every scene, under five different names.
+- Your name is drawn as plain text, with its spaces and in its own direction, wherever Noon was but the joke. Noon's lines are what they always were. Which names read the same backward, and that a name follows its friendship through a reload, a branch, other tabs and a failed save, are only tested too.
 - A night that either of you names is the one in the line's tag, each memory has a telltale word of its deed, and each gift has all the tags that it should.
 - Which lines hurt, and that none hurts both friends.
+- There's no stub of line under "Choose differently". A script in test/ looks at the pixels.
 - No button works while it's still invisible. Page tests skip animations, so the scripts in test/ step through them in Chromium.
 - Each scene's name stands for the lines that it always has, and no two share a code in a link. A new scene needs a row in script.tests.
-- Saving, reloading, several tabs, a tab that has fallen behind, full storage, a damaged save, a save from before the shelf, the rule for names, double clicks, the keyboard and a phone's width.
+- Saving, reloading, several tabs, a tab that has fallen behind, full storage, a damaged save, a save from before the shelf, the rule for a friendship's name, double clicks, the keyboard and a phone's width.
 
 That the rest of a line's words match its tags, and that a scene reads well both ways, has only been checked by reading. The scenery has only been looked at.
 
@@ -118,6 +121,7 @@ It's all in site/src.
 | planner, offers, obstacles | Finding a story, the choices that it leaves open, and why the rest are barred |
 | ledger, loans, aches | Who owes what, where the keepsakes are, and which lines hurt |
 | script/ | The dialogue and the narration |
+| player | The rules for your name, which goes wherever the script has `<name>` |
 | shelf, merging | What can be done to the shelf, and how two tabs' changes are joined |
 | branching, link | Going back to a choice, and a story as a link |
 | game, saves | The page's state, and where the browser keeps it |
