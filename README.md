@@ -56,29 +56,30 @@ These must always hold:
 
 ## The rules, and what's proved
 
-A `Friendship` always holds one whole story of seven nights, of which you've seen only the start. When you choose something else, a planner looks for a new story that includes it. The planner isn't trusted: its story is checked each time, and the choice is barred unless the check passes. It's proved that no friendship can exist without such a story, made of the script's scenes, and that the rules below hold.
+Behind each friendship is one whole story of seven nights, of which you've seen only the start. When you choose something that isn't in it, a planner looks for a new story that includes your choice. The planner isn't trusted: its story is checked each time, and the choice is barred unless the check passes. It's proved that every friendship has such a story, made of the script's scenes. The rules below are proved too, except where they say otherwise, and within the limits in the next section.
 
 - **She recalls only nights that are later in your order,** and you mention only earlier ones.
 - **No memory conflicts with another.** One story makes all of them true at once, hers and yours. What she remembers of empty hands or of a keepsake is what really crosses on that night. Nobody remembers two deeds of one night that exclude each other: empty hands and a keepsake, one going up and one coming down, the wool and the pip, a lie and the truth, a lamp kept lit and let go out, or "There you are" and hardly knowing you. That list was written by hand.
-- **Every recollection can be fulfilled when its night comes.** Until the story ends, at least one choice on offer is open, and every open one does all that she has remembered of that step. No memory of a step that's been played is false.
-- **Play never sticks.** An open choice is accepted, and never rewrites what has been played. Listing the choices, playing one and resuming a save always end, and short of running out of stack or memory they can't panic. A new game, a choice and a save that loads each stop at the very next choice, or at the end.
+- **Every recollection can be fulfilled when its night comes.** Until the story ends, at least one choice is open, and every open one does all that she has remembered of that moment. Once a remembered moment has been played, the memory is true of it.
+- **Play never sticks.** The story accepts any open choice, and never rewrites what has been played. Starting a game, choosing and loading a save each take you to the very next choice, or to the end. Working out the choices, the story after one, or the story in a save can't hang or crash, short of running out of stack or memory.
 - **A barred choice cites no false memory.** If its reason says what you must do instead, or that she remembers it on a later night, she has spoken that memory. That the reason is the real cause is only tested.
-- **Gifts make sense in both directions.** At any moment, you, counting from your start, and she, counting from hers, agree on which keepsakes are on the moon. The page's list for the gap after a night has just those, in either order, and none at either end.
+- **Gifts make sense in both directions.** At any moment, the two of you agree on which keepsakes are on the moon, though you count from opposite ends. The list of what the moon carries away from a night has just those, in either order, and is empty at either end.
 - **Both readings have exactly the same spoken lines.** Your seven pages are the lines that were played, each once and in its place. Her seven, from your last night to your first, are those in reverse.
-- **The lists of promises are true.** They have each memory that the reader has heard so far, once, in the order of the nights on which they fall due, and nothing else. One that's marked "kept" was done, and one that's marked "tonight" is still to do on that night.
-- **A name changes no story.** A save gives the same friendship whatever your name in it, and the choices, answers and promises are worked out from that alone. What you type is refused just when it's over 20 code points after trimming, and is otherwise kept as it is, or is "Noon" if it's empty. Putting it into the words is only tested.
-- **A change to the shelf touches one friendship.** Adding, playing on, renaming, keeping and forgetting each leave every other as it was. Playing only adds to a story, and only to the one that was shown. Neither playing nor renaming changes your name in it. A new friendship is refused just when there are twelve, and gets a number above any that the shelf has counted. That the page names the right friendship, and that the count outlasts a reload, is only tested.
-- **The page forgets a friendship only after you've said yes to a warning,** and saving never removes one. This rests on Stet's experimental model of a page. That the warning names the same friendship, and that no other code overwrites a save, is only tested.
-- **Catching up with other tabs loses nobody's choices.** Every story that they've saved is kept, as is every unsaved one of this tab's, unless it has been forgotten, in which case it stays so. Each keeps its player's name. Keeping the friendships' own names, and reading and writing the browser's storage, are only tested.
-- **Going back gives just the scenes before that choice.** It's known exactly whether another choice is open there, and which the shelf's readable friendships have made. That the offers are the same as they were at the time is only tested.
-- **A link that can be read is its sender's story,** whole, within the rules and with its sender's name, and one that's cut short can't be read. It has at most 441 characters after the `#`, or 280 for Noon. Reading any text as a link ends without a panic, short of running out of stack or memory. That a good link can be read, and still can once the script has changed, is only tested.
+- **The lists of promises are true.** They have each memory that the reader has heard on the night on show or before it, once, and nothing else. They're in the order of the nights on which they fall due. One that's marked "kept" was done, and one that's marked "tonight" is still to do on that night.
+- **A name changes no story.** A save gives the same story whatever your name in it. A name is refused only if it's over 20 code points after trimming. Any other is kept as you typed it, but trimmed, and an empty one is "Noon". Putting it into the words is only tested.
+- **A change to the shelf touches one friendship.** Adding, playing on, renaming, keeping and forgetting each leave every other as it was. Playing only adds to a story, and only if it's still as it was shown. Neither playing nor renaming changes your name in it.
+- **A new friendship is refused just when there are twelve, and no number is reused.** The numbering is proved for one that you begin or branch. It's only tested after a reload, for a link that you keep, and when two tabs clash.
+- **"Forget" acts only after you've said yes to a warning,** and saving never deletes a save. This rests on Stet's experimental model of a page. That the warning names the right friendship, and that nothing else deletes or overwrites one, is only tested.
+- **Catching up with other tabs keeps their choices and yours.** Every story that they've saved is kept, as is every unsaved one of this tab's, each with its player's name. The exception is a friendship that another tab has forgotten, whose unsaved choices aren't kept. That it doesn't come back under a new number, and that friendships keep their own names, is only tested.
+- **Going back gives just the scenes before that choice.** "Choose differently" is offered just where another choice is open, and "Tried" marks just the choices that a readable friendship on the shelf has made there. That you're offered the same choices as the first time is only tested.
+- **A link, as it was copied, can show only its sender's story and name.** One whose end is cut off can't be read. One that's been edited may show another name or story, but always a whole story that keeps the rules. A link has at most 441 characters after the `#`, or 280 for Noon. No text in a link can hang or crash the reading of it, short of running out of stack or memory. That a good link can be read, and shows the same lines once the script has changed, is only tested.
 
 ## Where the proofs stop
 
-- They end at the values that the views are given. What the views pass to the rules, and what they draw, is only tested.
-- They're about the memories and deeds that each line is tagged with, and not about its English.
-- They would all hold if the planner barred every choice but the one in its current story, or if every save and link were refused. Only tests show that neither happens.
-- A browser has no lock on its storage. If two tabs saved the same friendship, or each began one, within a few milliseconds, the later save would win.
+- The proofs cover the rules, and not the page around them. Apart from the warning before "Forget", no proof says which friendship, night or name the page hands to a rule, what it draws, or that a change reaches the browser's storage and comes back. Those are only tested, and REVIEWS.md has two cases in which saving doesn't catch up after it has failed.
+- Each line is tagged by hand with what it remembers and what it does. The proofs are about those tags, and not about its English.
+- The proofs would all hold if the planner barred every choice but the one in its current story, or if every save and link were refused. Only tests show that neither happens.
+- A browser has no lock on its storage. If two tabs save the same friendship, or each begin one, within a few hundredths of a second, the later save wins.
 
 ## What's checked as it's built or run
 
