@@ -34,3 +34,28 @@ README.md allows these two, but each loses a player's choices.
 - If the only friendship has been forgotten, a new tab shows the welcome, where README.md says the shelf.
 - At 320 pixels, a friendship's name that's one word of 40 letters runs off the side of the "Forget" warning, which scrolls.
 - "Éé" gets "You'll have it by heart." if only one of its accents is a separate code point, and so does the Turkish "İki".
+
+## 2027-01-08, of 09a6bef
+
+I looked where the review above didn't, in Chromium. I loaded saves and a link that were made by the builds from before the shelf and before names, and opened ten saves and three links in a build whose script was reversed and added to. I pressed at random in three tabs of the released site, 1,200 steps from each of six seeds, with Back, Forward, links and storage that filled and emptied. I also tried a killed browser, a crashed tab, a frozen tab, malformed links, names such as `$&` and `<name>`, double taps, a game by keyboard alone, forced colors, a phone on its side, and a full shelf on a processor slowed six times, where no press took over 0.6 seconds. I read the script for memories whose words conflict though their tags don't.
+
+I found no break in SPEC.md's rules, and one bug. The code hasn't changed since the review above, so its two bugs are still open.
+
+### Bugs
+
+**1. If the browser is killed, the latest choices are lost, and even a whole friendship, with no warning.**
+
+- Input: in a new browser, climb as Sam and play to the end, with a press every five seconds. Press "Begin another", climb as Anna, and make three choices, three seconds apart. The shelf lists Friendship 1 as "Finished", and Friendship 2 at "Night 2". Wait ten seconds, and kill Chromium's processes with SIGKILL, as a crash or a forced quit would. Start it on the same profile, and press "Shelf".
+- Right answer: both are as they were listed. README.md says that friendships are saved "as you go", and that "none is lost unless you confirm forgetting it". None of the limits that it lists covers this.
+- What it did: Friendship 2 is gone, and Friendship 1 is back at "Night 7", without its last three choices. The page says nothing, before or after.
+- Nothing was lost when the kill came 65 seconds after the last choice, when the browser was closed normally, or when only the tab crashed.
+
+### For the owner to decide
+
+- **A tab that's been open since before there were names takes the name off a newer friendship.** Open the build of 21ed57a, and then serve today's at the same address. Begin a friendship as Sam in a second tab, open it from the first tab's shelf, and make a choice there. It's Noon's from then on, in both tabs, and nothing can change it back. This matters only if that build was ever published.
+
+### Seen, and not counted as bugs
+
+- Open a link and press "Shelf". Opening the same link again in that tab shows the shelf and not the story, even after a visit to another page.
+- With reduced motion, two taps about half a second apart can make two choices. Taps a quarter of a second apart make one.
+- A name that's only a zero-width space is accepted, so she calls you by a name that can't be seen.
