@@ -100,6 +100,13 @@ pub fn forget(tab: BrowserTab, name: Str) {
   tab.click("Forget her")
 }
 
+pub fn rename(tab: BrowserTab, name: Str, typed: Str) {
+  if tab.is_visible("Shelf") { tab.click("Shelf") }
+  tab.click("Rename {name}")
+  tab.type("Name", typed)
+  tab.press("enter")
+}
+
 pub fn begin() -> BrowserTab {
   tab = open_tab("/")
   tab.click("Climb the tower")
@@ -111,6 +118,10 @@ pub const name_field = "What do you call yourself?"
 pub fn climb_as(tab: BrowserTab, name: Str) {
   tab.type(name_field, name)
   tab.click("Climb the tower")
+}
+
+pub fn calls_you(tab: BrowserTab, name: Str) -> Bool {
+  tab.texts(css(".line.by-her .words"))[0] == "I’m here, {name}. I’m right here."
 }
 
 pub fn pick(tab: BrowserTab, prompt: Str) { tab.click(css(".prompt", text: prompt)) }

@@ -1,13 +1,7 @@
 import test_tabs { BrowserTab, css, open_blank_tab, open_tab, role }
-import ../page_steps { forget, listed, long_game, open, pick, play, with_shelf }
+import ../page_steps { forget, listed, long_game, open, pick, play, rename, with_shelf }
 
 with test_tabs
-
-fn rename(tab: BrowserTab, name: Str, typed: Str) {
-  tab.click("Rename {name}")
-  tab.type("Name", typed)
-  tab.press("enter")
-}
 
 test "the shelf can be reached from the first screen, and says when it's empty" {
   tab = open_tab("/")

@@ -1,12 +1,8 @@
 import test_tabs { BrowserTab, css, open_blank_tab, open_tab, role }
 import ../link { sams_link }
-import ../page_steps { behind_its_back, climb_as, name_field, not_saved, open, pick }
+import ../page_steps { behind_its_back, calls_you, climb_as, name_field, not_saved, open, pick }
 
 with test_tabs
-
-fn calls_you(tab: BrowserTab, name: Str) -> Bool {
-  tab.texts(css(".line.by-her .words"))[0] == "I’m here, {name}. I’m right here."
-}
 
 test "you're Noon if you leave the field alone, empty it or leave only spaces" {
   tab = open_tab("/")

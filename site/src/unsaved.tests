@@ -1,0 +1,58 @@
+// What becomes of the things that a tab couldn't save at the time.
+import test_tabs { BrowserTab, css, open_tab }
+import ./page_steps {
+  calls_you, climb_as, forget, listed, long_game, not_saved, play, rename, with_shelf,
+}
+
+with test_tabs
+
+// Sam's game, which is finished in this tab, and saved only as far as its first choice.
+fn finished_without_room() -> BrowserTab {
+  tab = open_tab("/")
+  climb_as(tab, "Sam")
+  play(tab, long_game[..1])
+  tab.set_storage_full(true)
+  play(tab, long_game[1..])
+  expect tab.is_visible(not_saved)
+  tab
+}
+
+test "unsaved choices become a new friendship if another tab forgets theirs" {
+  first = finished_without_room()
+  screen = first.screen()
+  second = open_tab("/")
+  expect listed(second) == ["Friendship 1: Night 1"]
+  forget(second, "Friendship 1")
+  expect first.screen() == screen.replace("Friendship 1", "Friendship 2")
+  first.set_storage_full(false)
+  expect listed(first) == ["Friendship 2: Finished"] and not first.is_visible(not_saved)
+  expect listed(second) == ["Friendship 2: Finished"]
+  first.reload()
+  first.click("1: your first night")
+  expect calls_you(first, "Sam")
+}
+
+test "a forgotten friendship stays forgotten if another tab had no unsaved choice in it" {
+  first = with_shelf([1])
+  second = open_tab("/")
+  if each(false, true) {
+    first.click("Shelf")
+    first.set_storage_full(true)
+    rename(first, "Friendship 1", "A longer name")
+    expect first.is_visible(not_saved)
+  }
+
+  forget(second, "Friendship 1")
+  first.set_storage_full(false)
+  for tab in [first, second, open_tab("/")] { expect listed(tab) == [] }
+  expect not first.is_visible(not_saved)
+}
+
+test "forgetting a friendship in the tab that has its unsaved choices forgets those too" {
+  tab = with_shelf([1, 1])
+  tab.set_storage_full(true)
+  play(tab, long_game[1..4])
+  forget(tab, "Friendship 2")
+  tab.set_storage_full(false)
+  for it in [tab, open_tab("/")] { expect listed(it) == ["Friendship 1: Night 1"] }
+}
