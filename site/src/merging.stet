@@ -13,17 +13,18 @@ pub fn merge(was: Shelf, mine: Shelf, theirs: Shelf) -> Merged {
     if not is_unsaved(was, mine, number) { result.shelf.saves.get(number) == save }
   }
 
-  // Nor does this tab lose an unsaved choice, unless its friendship has been forgotten.
+  // Nor does this tab lose an unsaved choice, whatever the others have done.
   claim every number, save in mine.saves {
     if is_to_be_kept(was, mine, theirs, number) {
       has_story(result.shelf.saves, result.moved.get(number) else number, save)
     }
   }
 
-  // One that has been forgotten stays so.
+  // A forgotten friendship's number stays out of use, and only unsaved choices get it a new one.
   claim every number, _ in was.saves {
     if mine.saves.has(number) and not theirs.saves.has(number) {
-      not result.shelf.saves.has(number) and not result.moved.has(number)
+      not result.shelf.saves.has(number)
+        and result.moved.has(number) == has_unsaved_choices(was, mine, number)
     }
   }
 
@@ -61,8 +62,13 @@ spec fn is_unsaved(was: Shelf, mine: Shelf, number: Int) -> Bool {
   mine.saves.has(number) and mine.saves.get(number) != was.saves.get(number)
 }
 
+spec fn has_unsaved_choices(was: Shelf, mine: Shelf, number: Int) -> Bool {
+  mine.saves.has(number) and mine.saves.get(number)?.scenes != was.saves.get(number)?.scenes
+}
+
 spec fn is_to_be_kept(was: Shelf, mine: Shelf, theirs: Shelf, number: Int) -> Bool {
-  is_unsaved(was, mine, number) and (theirs.saves.has(number) or not was.saves.has(number))
+  has_unsaved_choices(was, mine, number)
+    or (is_unsaved(was, mine, number) and theirs.saves.has(number))
 }
 
 spec fn has_story(saves: Map<Int, Save>, number: Int, save: Save) -> Bool {
