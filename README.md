@@ -30,6 +30,7 @@ The welcome asks what you call yourself. Its field starts with the name that you
 These must always hold:
 
 - Nothing that you do in one friendship changes another, and none is lost unless you confirm forgetting it.
+- Within the limits in "Where the proofs stop", you lose a choice only by leaving while the warning shows, or by forgetting its friendship in a tab that has that choice.
 - Every friendship on show keeps all of the story's rules, whether it was played, branched or sent.
 - A link shows exactly the lines that its sender saw, in both orders.
 - Adding or reordering answers or scenes never changes or loses a save or a link. So a scene keeps its name for good, and an answer its number.
@@ -53,6 +54,7 @@ These must always hold:
 - A new tab opens the friendship in which a choice was last made, or the shelf if that one has been forgotten. A tab that has only shown the welcome to an empty shelf still counts as new.
 - A choice in a tab that has fallen behind isn't played, and the tab catches up instead. Nor does such a tab forget a friendship that has changed since it was listed.
 - If saving fails, the page says so, play goes on, and everything is saved once it can be. If another tab has taken that friendship a different way meanwhile, or has used its number, this tab's becomes a new friendship. If there's no room for that, it stays unsaved until there is.
+- The same goes for a friendship that another tab forgets while this one has unsaved choices in it: its story stays open, under a new number. Otherwise a forgotten friendship stays forgotten. An unsaved renaming doesn't bring it back, and forgetting it in the tab that has the unsaved choices forgets those too.
 
 ## The rules, and what's proved
 
@@ -70,7 +72,7 @@ Behind each friendship is one whole story of seven nights, of which you've seen 
 - **A change to the shelf touches one friendship.** Adding, playing on, renaming, keeping and forgetting each leave every other as it was. Playing only adds to a story, and only if it's still as it was shown. Neither playing nor renaming changes your name in it.
 - **A new friendship is refused just when there are twelve, and no number is reused.** The numbering is proved for one that you begin or branch. It's only tested after a reload, for a link that you keep, and when two tabs clash.
 - **"Forget" acts only after you've said yes to a warning,** and saving never deletes a save. This rests on Stet's experimental model of a page. That the warning names the right friendship, and that nothing else deletes or overwrites one, is only tested.
-- **Catching up with other tabs keeps their choices and yours.** Every story that they've saved is kept, as is every unsaved one of this tab's, each with its player's name. The exception is a friendship that another tab has forgotten, whose unsaved choices aren't kept. That it doesn't come back under a new number, and that friendships keep their own names, is only tested.
+- **Catching up with other tabs keeps their choices and yours.** Every story that they've saved is kept, as is every unsaved choice of this tab's, each with its player's name. A friendship that another tab has forgotten never comes back under its old number, and is moved to a new one just when this tab has unsaved choices in it. That nothing else is added, and that friendships keep their own names, is only tested.
 - **Going back gives just the scenes before that choice.** "Choose differently" is offered just where another choice is open, and "Tried" marks just the choices that a readable friendship on the shelf has made there. That you're offered the same choices as the first time is only tested.
 - **A link, as it was copied, can show only its sender's story and name.** One whose end is cut off can't be read. One that's been edited may show another name or story, but always a whole story that keeps the rules. A link has at most 441 characters after the `#`, or 280 for Noon. No text in a link can hang or crash the reading of it, short of running out of stack or memory. That a good link can be read, and shows the same lines once the script has changed, is only tested.
 

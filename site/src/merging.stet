@@ -1,7 +1,7 @@
 // How a tab's unsaved changes are laid over whatever other tabs have saved meanwhile.
 import ./shelf { Save, Shelf }
 
-// `moved` has the new number of each friendship that had to make way for another tab's.
+// `moved` has the new number of each friendship whose old one another tab has taken or forgotten.
 pub data Merged { shelf: Shelf, moved: Map<Int, Int> }
 
 // `was` is what the browser held when this tab last looked, and `theirs` is what it holds now.
@@ -44,8 +44,15 @@ pub fn merge(was: Shelf, mine: Shelf, theirs: Shelf) -> Merged {
       }
     }
 
-    is_forgotten = was.saves.has(number) and not theirs.saves.has(number)
-    if is_forgotten or was.saves.get(number) == save { continue }
+    invariant every gone, _ in was.saves {
+      if mine.saves.has(gone) and not theirs.saves.has(gone) {
+        not saves.has(gone)
+          and moved.has(gone) == (not _rest.has(gone) and has_unsaved_choices(was, mine, gone))
+      }
+    }
+
+    stays_forgotten = not theirs.saves.has(number) and was.saves.get(number)?.scenes == save.scenes
+    if stays_forgotten or was.saves.get(number) == save { continue }
     if in_its_place(was, theirs, number, save) is some(kept) {
       saves[number] = kept
     } else {

@@ -37,9 +37,11 @@ test "a story that's told to another name is another story" {
   expect merged(mine, theirs).shelf == shelf([(1, theirs), (2, mine)])
 }
 
-test "unsaved choices don't bring back a friendship that has been forgotten" {
-  gone = shelf([], counted: 1)
-  expect merge(shelf([(1, story("a"))]), shelf([(1, story("ab"))]), gone).shelf == gone
+test "a forgotten friendship's unsaved choices get a new number, but a new name alone doesn't" {
+  (was, gone) = (shelf([(1, story("a"))]), shelf([], counted: 1))
+  played = merge(was, shelf([(1, story("ab", name: "New"))]), gone)
+  expect played.shelf == shelf([(2, story("ab", name: "New"))]) and played.moved.get(1) == 2
+  expect merge(was, shelf([(1, story("a", name: "New"))]), gone).shelf == gone
 }
 
 test "a new friendship keeps its number unless another tab has used that" {
