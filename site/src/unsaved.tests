@@ -1,5 +1,5 @@
 // What becomes of the things that a tab couldn't save at the time.
-import test_tabs { BrowserTab, css, open_tab }
+import test_tabs { BrowserTab, css, open_tab, wait }
 import ./page_steps {
   calls_you, climb_as, forget, listed, long_game, not_saved, play, rename, with_shelf,
 }
@@ -17,6 +17,16 @@ fn finished_without_room() -> BrowserTab {
   tab
 }
 
+test "what's waiting is saved within five seconds of there being room, with no press" {
+  tab = finished_without_room()
+  wait(each(0s, 10m))
+  tab.set_storage_full(false)
+  wait(5s)
+  expect not tab.is_visible(not_saved)
+  tab.close()
+  expect listed(open_tab("/")) == ["Friendship 1: Finished"]
+}
+
 test "unsaved choices become a new friendship if another tab forgets theirs" {
   first = finished_without_room()
   screen = first.screen()
@@ -25,8 +35,9 @@ test "unsaved choices become a new friendship if another tab forgets theirs" {
   forget(second, "Friendship 1")
   expect first.screen() == screen.replace("Friendship 1", "Friendship 2")
   first.set_storage_full(false)
-  expect listed(first) == ["Friendship 2: Finished"] and not first.is_visible(not_saved)
-  expect listed(second) == ["Friendship 2: Finished"]
+  wait(5s)
+  expect not first.is_visible(not_saved)
+  for tab in [second, first] { expect listed(tab) == ["Friendship 2: Finished"] }
   first.reload()
   first.click("1: your first night")
   expect calls_you(first, "Sam")
