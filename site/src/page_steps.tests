@@ -184,3 +184,40 @@ fn copy_storage(from: BrowserTab, to: BrowserTab) {
     to.store(:local, key, from.stored(:local, key), is_heard: false)
   }
 }
+
+// Presses one of the buttons on show, a choice more often than not, and sees any dialog through.
+// Returns true if that confirmed forgetting a friendship.
+pub fn press_any(tab: BrowserTab, roll: Int) -> Bool {
+  var targets = List<Text>()
+  for prompt in tab.texts(css(".choice:not([disabled]) .prompt")) {
+    targets.append(List.filled(2, css(".prompt", text: prompt)))
+  }
+
+  for label in tab.texts(css(".bar > button, .notice button, .onward")) { targets.push(label) }
+  for name in tab.texts(css(".friendship h2")) {
+    for verb in ["Open", "Open", "Rename", "Forget"] { targets.push("{verb} {name}") }
+  }
+
+  for prompt in long_game {
+    label = "Choose differently: {prompt}"
+    if tab.count(css("[aria-label='{label}']")) > 0 { targets.push(label) }
+  }
+
+  tab.click(targets[roll % targets.size])
+  match tab.texts(css("dialog[open] button")) {
+    [] => false
+    buttons if buttons.has("Rename") => {
+      tab.type("Name", "Name {roll}")
+      tab.press("enter")
+      false
+    }
+    buttons if buttons.has("Forget her") => {
+      tab.click("Forget her")
+      true
+    }
+    else => {
+      tab.click("Not now")
+      false
+    }
+  }
+}

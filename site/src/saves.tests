@@ -3,7 +3,7 @@ import random
 import test_tabs { BrowserTab, css, open_tab, role }
 import ./link { long_link }
 import ./page_steps {
-  behind_its_back, forget, listed, long_game, not_saved, open, pick, play, with_shelf,
+  behind_its_back, forget, listed, long_game, not_saved, open, pick, play, press_any, with_shelf,
 }
 
 with test_tabs
@@ -174,43 +174,6 @@ test "while nothing can be saved, every friendship can still be opened" {
 fn stored_saves(tab: BrowserTab) -> Map<Text, Save> {
   keys = tab.stored_keys(:local).filter(key => key.starts_with("friendship"))
   Map.of(keys, key => (key, json.try_decode<Save>(tab.stored(:local, key) else "") else Save {}))
-}
-
-// Presses one of the buttons on show, a choice more often than not, and sees any dialog through.
-// Returns true if that confirmed forgetting a friendship.
-fn press_any(tab: BrowserTab, roll: Int) -> Bool {
-  var targets = List<Text>()
-  for prompt in tab.texts(css(".choice:not([disabled]) .prompt")) {
-    targets.append(List.filled(2, css(".prompt", text: prompt)))
-  }
-
-  for label in tab.texts(css(".bar > button, .notice button, .onward")) { targets.push(label) }
-  for name in tab.texts(css(".friendship h2")) {
-    for verb in ["Open", "Open", "Rename", "Forget"] { targets.push("{verb} {name}") }
-  }
-
-  for prompt in long_game {
-    label = "Choose differently: {prompt}"
-    if tab.count(css("[aria-label='{label}']")) > 0 { targets.push(label) }
-  }
-
-  tab.click(targets[roll % targets.size])
-  match tab.texts(css("dialog[open] button")) {
-    [] => false
-    buttons if buttons.has("Rename") => {
-      tab.type("Name", "Name {roll}")
-      tab.press("enter")
-      false
-    }
-    buttons if buttons.has("Forget her") => {
-      tab.click("Forget her")
-      true
-    }
-    else => {
-      tab.click("Not now")
-      false
-    }
-  }
 }
 
 test "whatever three tabs press, a press changes one friendship at most, and undoes no choice" {

@@ -1,7 +1,8 @@
 // What becomes of the things that a tab couldn't save at the time.
+import random
 import test_tabs { BrowserTab, css, open_tab, wait }
 import ./page_steps {
-  calls_you, climb_as, forget, listed, long_game, not_saved, play, rename, with_shelf,
+  calls_you, climb_as, forget, listed, long_game, not_saved, play, press_any, rename, with_shelf,
 }
 
 with test_tabs
@@ -66,4 +67,24 @@ test "forgetting a friendship in the tab that has its unsaved choices forgets th
   forget(tab, "Friendship 2")
   tab.set_storage_full(false)
   for it in [tab, open_tab("/")] { expect listed(it) == ["Friendship 1: Night 1"] }
+}
+
+fn on_show(tab: BrowserTab) -> List<Text> {
+  tab.texts(css("h1, .name, .words, .friendship .about"))
+}
+
+test "whatever two tabs press without room, five seconds with room saves all that they show" {
+  set_time_limit(120s)
+  var rng = random.new(each(1, 2, 3, 4, 5, 6))
+  tabs = [with_shelf([2, 1]), open_tab("/")]
+  for tab in tabs { tab.set_storage_full(true) }
+  for _ in 0..12 { _ = press_any(tabs[rng.below(2)], rng.below(1_000_000)) }
+  for tab in tabs { tab.set_storage_full(false) }
+  wait(5s)
+  for tab in tabs {
+    expect not tab.is_visible(not_saved)
+    shown = on_show(tab)
+    tab.reload()
+    expect on_show(tab) == shown
+  }
 }
