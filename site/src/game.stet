@@ -2,6 +2,7 @@
 import json { Json }
 import router
 import storage
+import tab
 import ./branching { back_at }
 import ./friendship { Friendship }
 import ./link { read_link }
@@ -31,6 +32,18 @@ fn sync() {
   @shelf = merged.shelf
   if @place.value.source is some(:shelved(number)) and merged.moved.get(number) is some(moved_to) {
     @place.set(Bookmark { ..@place.value, source: :shelved(moved_to) })
+  }
+}
+
+// A browser doesn't say when there's room again. Hidden tabs wait until they're shown, since their
+// timers are all woken together, and they could save over each other.
+task save_what_waits {
+  run while tab.visible and not @is_saved
+
+  loop {
+    await sleep(1s)
+    sync()
+    if @place.has_failed { @place.set(@place.value) }
   }
 }
 

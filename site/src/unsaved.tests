@@ -28,6 +28,18 @@ test "what's waiting is saved within five seconds of there being room, with no p
   expect listed(open_tab("/")) == ["Friendship 1: Finished"]
 }
 
+test "a tab that was hidden when room was made saves once it's on show" {
+  tab = with_shelf([1])
+  tab.set_storage_full(true)
+  play(tab, long_game[1..4])
+  tab.hide()
+  tab.set_storage_full(false)
+  wait(1m)
+  tab.show()
+  wait(5s)
+  expect not tab.is_visible(not_saved) and listed(open_tab("/")) == ["Friendship 1: Night 2"]
+}
+
 test "unsaved choices become a new friendship if another tab forgets theirs" {
   first = finished_without_room()
   screen = first.screen()
