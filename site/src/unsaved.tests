@@ -1,8 +1,10 @@
 // What becomes of the things that a tab couldn't save at the time.
 import random
-import test_tabs { BrowserTab, css, open_tab, wait }
+import test_tabs { BrowserTab, becomes_true, css, open_tab, wait }
+import ./link { long_link }
 import ./page_steps {
-  calls_you, climb_as, forget, listed, long_game, not_saved, play, press_any, rename, with_shelf,
+  calls_you, climb_as, forget, listed, long_game, name_field, not_saved, open, play, press_any,
+  rename, with_shelf,
 }
 
 with test_tabs
@@ -79,6 +81,86 @@ test "forgetting a friendship in the tab that has its unsaved choices forgets th
   forget(tab, "Friendship 2")
   tab.set_storage_full(false)
   for it in [tab, open_tab("/")] { expect listed(it) == ["Friendship 1: Night 1"] }
+}
+
+fn make_room(tab: BrowserTab) {
+  tab.set_storage_full(false)
+  expect becomes_true(5s, () => not tab.is_visible(not_saved))
+}
+
+fn name_offered(tab: BrowserTab) -> Text {
+  if tab.is_visible("Begin another") { tab.click("Begin another") }
+  tab.value(name_field)
+}
+
+fn opened_by_a_new_tab() -> List<Text> { open_tab("/").texts(css(".bar .name")) }
+
+test "the name that you climbed with is saved before the warning goes" {
+  tab = open_tab("/")
+  tab.set_storage_full(true)
+  climb_as(tab, "Sam")
+  play(tab, long_game[..each(0, 1)])
+  make_room(tab)
+  tab.reload()
+  expect name_offered(tab) == "Sam"
+}
+
+test "which friendship was last played is saved before the warning goes" {
+  set_time_limit(120s)
+  tab = with_shelf(List.filled(9, 1))
+  tab.click("Begin another")
+  tab.set_storage_full(true)
+  play(tab, long_game[..1])
+  make_room(tab)
+  expect opened_by_a_new_tab() == ["Friendship 10"]
+}
+
+test "a new tab opens the last played under its new number" {
+  tab = with_shelf([1])
+  tab.set_storage_full(true)
+  play(tab, long_game[1..2])
+  forget(open_tab("/"), "Friendship 1")
+  make_room(tab)
+  expect opened_by_a_new_tab() == ["Friendship 2"]
+}
+
+test "the later climb and the later choice count, whichever tab saves last" {
+  tabs = [with_shelf([1, 1, 1]), open_tab("/")]
+  for at, tab in tabs {
+    tab.set_storage_full(true)
+    open(tab, "Friendship {at + 1}")
+    play(tab, long_game[1..2])
+    tab.click("Begin another")
+    climb_as(tab, ["Sam", "Anna"][at])
+    tab.hide()
+    wait(1s)
+  }
+
+  for at in each([0, 1], [1, 0]) {
+    tabs[at].show()
+    make_room(tabs[at])
+  }
+
+  expect opened_by_a_new_tab() == ["Friendship 2"] and name_offered(open_tab("/")) == "Anna"
+}
+
+test "a number isn't reused, even if its friendship was forgotten before it could be saved" {
+  tab = open_tab("/")
+  tab.set_storage_full(true)
+  play(tab, long_game[..1])
+  forget(tab, "Friendship 1")
+  make_room(tab)
+  expect listed(with_shelf([1])) == ["Friendship 2: Night 1"]
+}
+
+test "your place in a link is saved before the warning goes" {
+  tab = open_tab("/#{long_link}")
+  tab.set_storage_full(true)
+  tab.click("3: your third night")
+  shown = on_show(tab)
+  make_room(tab)
+  tab.reload()
+  expect on_show(tab) == shown
 }
 
 fn on_show(tab: BrowserTab) -> List<Text> {
