@@ -203,6 +203,7 @@ pub fn press_any(tab: BrowserTab, roll: Int) -> Bool {
     if tab.count(css("[aria-label='{label}']")) > 0 { targets.push(label) }
   }
 
+  if tab.is_visible("Climb the tower") { tab.type(name_field, "Player {roll}") }
   tab.click(targets[roll % targets.size])
   match tab.texts(css("dialog[open] button")) {
     [] => false
@@ -220,4 +221,22 @@ pub fn press_any(tab: BrowserTab, roll: Int) -> Bool {
       false
     }
   }
+}
+
+// All that someone finds who comes back to this browser: the story that opens, the shelf, the name
+// that the welcome offers and the next friendship's number. Finding the last begins that friendship.
+pub fn found_on_return(browser: Str) -> List<Text> {
+  tab = open_tab("/", browser: browser)
+  var found = on_show(tab) + listed(tab) + [name_offered(tab)]
+  play(tab, long_game[..1])
+  found + tab.texts(css(".bar .name"))
+}
+
+pub fn on_show(tab: BrowserTab) -> List<Text> {
+  tab.texts(css("h1, .name, .words, .friendship .about"))
+}
+
+pub fn name_offered(tab: BrowserTab) -> Text {
+  if tab.is_visible("Begin another") { tab.click("Begin another") }
+  tab.value(name_field)
 }

@@ -3,8 +3,8 @@ import random
 import test_tabs { BrowserTab, becomes_true, css, open_tab, wait }
 import ./link { long_link }
 import ./page_steps {
-  calls_you, climb_as, forget, listed, long_game, name_field, not_saved, open, play, press_any,
-  rename, with_shelf,
+  calls_you, climb_as, forget, listed, long_game, found_on_return, name_offered, not_saved, on_show,
+  open, play, press_any, rename, with_shelf,
 }
 
 with test_tabs
@@ -88,11 +88,6 @@ fn make_room(tab: BrowserTab) {
   expect becomes_true(5s, () => not tab.is_visible(not_saved))
 }
 
-fn name_offered(tab: BrowserTab) -> Text {
-  if tab.is_visible("Begin another") { tab.click("Begin another") }
-  tab.value(name_field)
-}
-
 fn opened_by_a_new_tab() -> List<Text> { open_tab("/").texts(css(".bar .name")) }
 
 test "the name that you climbed with is saved before the warning goes" {
@@ -163,10 +158,6 @@ test "your place in a link is saved before the warning goes" {
   expect on_show(tab) == shown
 }
 
-fn on_show(tab: BrowserTab) -> List<Text> {
-  tab.texts(css("h1, .name, .words, .friendship .about"))
-}
-
 test "whatever two tabs press without room, five seconds with room saves all that they show" {
   set_time_limit(120s)
   var rng = random.new(each(1, 2, 3, 4, 5, 6))
@@ -181,4 +172,21 @@ test "whatever two tabs press without room, five seconds with room saves all tha
     tab.reload()
     expect on_show(tab) == shown
   }
+}
+
+test "once the warning has gone, a browser that was full has all that one with room has" {
+  set_time_limit(120s)
+  var rng = random.new(each(1, 2, 3, 4, 5, 6))
+  (tab, twin) = (with_shelf([1]), with_shelf([1], browser: "roomy"))
+  for it in [tab, twin] { it.click("Begin another") }
+  tab.set_storage_full(true)
+  for _ in 0..2 + rng.below(8) {
+    roll = rng.below(1_000_000)
+    for it in [tab, twin] { _ = press_any(it, roll) }
+  }
+
+  make_room(tab)
+  for it in [tab, twin] { it.reload() }
+  expect on_show(tab) == on_show(twin)
+  expect found_on_return("tab") == found_on_return("roomy")
 }
