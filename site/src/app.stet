@@ -17,7 +17,7 @@ import ./views/turning { go_to_top }
 import ./views/welcome { Welcome }
 
 // A friendship can't be got back, so no button forgets one without asking.
-claim before saves.erase(_, _) { dialog.confirm(is_destructive: true) returned true }
+claim before saves.erase(_) { dialog.confirm(is_destructive: true) returned true }
 claim before Shelf.forget(_, _, _) { dialog.confirm(is_destructive: true) returned true }
 
 view Page() {

@@ -15,21 +15,28 @@ import ./scene { Scene }
 import ./shelf { Name, Save }
 
 // What the browser held when this tab last looked, and the same with this tab's unsaved changes.
-var stored = saves.read_shelf()
-pub var shelf = copy @stored
+var stored = saves.read()
+var kept = copy @stored
 
-live other_tabs = storage.watch(saves.key_prefix, on.outside_change: sync())
-live last_played = storage.slot("last played", 1, shows_notice: false)
-live last_climbed = storage.slot("last climbed as", noon, shows_notice: false)
-pub live last_player: Player = @last_climbed.value
+pub live shelf = @kept.shelf
+pub live last_player: Player = @kept.last_player.value
+
+live others_friendships = storage.watch(saves.key_prefix, on.outside_change: sync())
+live others_lasts = storage.watch(saves.last_prefix, on.outside_change: sync())
 
 // Takes in other tabs' saves, and saves this one's changes. It comes before each change as well as
 // after, since a tab may not have heard of the others.
 fn sync() {
-  found = saves.read_shelf()
-  merged = merge(@stored, @shelf, found)
-  @stored = saves.write_changes(found, merged.shelf)
-  @shelf = merged.shelf
+  found = saves.read()
+  merged = merge(@stored.shelf, @shelf, found.shelf)
+  @kept.shelf = merged.shelf
+  if merged.moved.get(@kept.last_played.value) is some(moved_to) {
+    @kept.last_played.replace(moved_to, @kept.last_played.at)
+  }
+
+  @kept.last_played.catch_up(@stored.last_played, found.last_played)
+  @kept.last_player.catch_up(@stored.last_player, found.last_player)
+  @stored = saves.write_changes(found, @kept)
   if @place.value.source is some(:shelved(number)) and merged.moved.get(number) is some(moved_to) {
     @place.set(Bookmark { ..@place.value, source: :shelved(moved_to) })
   }
@@ -44,6 +51,7 @@ task save_what_waits {
     await sleep(1s)
     sync()
     if @place.has_failed { @place.set(@place.value) }
+    if @place_in_link.has_failed { @place_in_link.set(@place_in_link.value) }
   }
 }
 
@@ -83,7 +91,7 @@ live bookmark = if @link.is_empty() {
 task drop_place_in_link {
   restart on @link
 
-  if not @is_link_marked { @place_in_link.set(Bookmark {}) }
+  if not @is_link_marked and @place_in_link.value != Bookmark {} { @place_in_link.set(Bookmark {}) }
 }
 
 fn mark(wanted: Bookmark) {
@@ -96,7 +104,7 @@ fn mark(wanted: Bookmark) {
 var first_source: Source = if @shelf.saves.is_empty() {
   :fresh
 } else {
-  :shelved(@last_played.value)
+  :shelved(@kept.last_played.value)
 }
 
 task keep_first_source {
@@ -139,7 +147,7 @@ pub live has_story = @opened is not none
 pub live is_sent = @source is :sent(_)
 pub live is_missing = @number is not none and @save is none
 pub live is_at_shelf = @bookmark.is_at_shelf or not (@has_story or @is_sent)
-pub live is_saved = @shelf.saves == @stored.saves and not @place.has_failed
+pub live is_saved = @kept == @stored and not (@place.has_failed or @place_in_link.has_failed)
 pub live can_go_back = @number is not none and @reader == :you
 pub live has_begun = @has_story and (@source != :fresh or @bookmark.night == 1)
 pub live is_over = @friendship.next_step() is none
@@ -150,7 +158,9 @@ pub live reader: Person = if @is_over and @bookmark.is_in_her_order { :her } els
 pub data ShelfIsFull {}
 
 pub fn climb(name: Player) {
-  @last_climbed.set(name)
+  sync()
+  @kept.last_player.replace(name, Clock.now().ms())
+  sync()
   mark(Bookmark { source: :fresh, night: 1, player: name })
 }
 
@@ -164,24 +174,25 @@ pub fn play(scene: Scene) {
   if not @has_story { return }
   if @number is some(number) and @gone_back_to is none {
     // A tab that has missed another's saves drops the choice, now that it has caught up.
-    if not @shelf.play_on(number, shown else return, scenes) { return }
+    if not @kept.shelf.play_on(number, shown else return, scenes) { return }
   } else {
     shelve(Save { scenes, branched_on: @gone_back_to.map(step => night_of(step)), player: @player })
   }
 
+  if @number is some(number) { @kept.last_played.replace(number, Clock.now().ms()) }
   sync()
-  if @number is some(number) { @last_played.set(number) }
 }
 
 fn shelve(new_save: Save) {
-  added = @shelf.add(new_save) else fail ShelfIsFull {}
+  added = @kept.shelf.add(new_save) else fail ShelfIsFull {}
   mark(Bookmark { ..@bookmark, source: :shelved(added), gone_back_to: none })
 }
 
 pub fn keep() {
   sync()
-  kept = @shelf.keep(@friendship.told().map(told => told.name), @player) else fail ShelfIsFull {}
-  mark(Bookmark { ..@bookmark, source: :shelved(kept) })
+  shelved = @kept.shelf.keep(@friendship.told().map(told => told.name), @player)
+    else fail ShelfIsFull {}
+  mark(Bookmark { ..@bookmark, source: :shelved(shelved) })
   sync()
 }
 
@@ -200,7 +211,6 @@ pub fn stop_going_back() {
 pub fn begin_another() {
   sync()
   if @shelf.is_full() { fail ShelfIsFull {} }
-  @last_climbed.read_again()
   mark(Bookmark { source: :fresh })
 }
 
@@ -218,15 +228,15 @@ pub fn open(wanted: Int) {
 // These two return false if the friendship is no longer the one that was shown.
 pub fn rename(wanted: Int, shown: Save, name: Name) -> Bool {
   sync()
-  is_done = @shelf.rename(wanted, shown, name)
+  is_done = @kept.shelf.rename(wanted, shown, name)
   sync()
   is_done
 }
 
 pub fn forget(wanted: Int, shown: Save) -> Bool {
   sync()
-  if not @shelf.forget(wanted, shown) { return false }
-  saves.erase(@stored, wanted)
+  if not @kept.shelf.forget(wanted, shown) { return false }
+  saves.erase(wanted)
   sync()
   true
 }

@@ -224,7 +224,8 @@ pub fn press_any(tab: BrowserTab, roll: Int) -> Bool {
 }
 
 // All that someone finds who comes back to this browser: the story that opens, the shelf, the name
-// that the welcome offers and the next friendship's number. Finding the last begins that friendship.
+// that the welcome offers and the next friendship's number. Finding the last begins that
+// friendship.
 pub fn found_on_return(browser: Str) -> List<Text> {
   tab = open_tab("/", browser: browser)
   var found = on_show(tab) + listed(tab) + [name_offered(tab)]

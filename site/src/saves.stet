@@ -1,10 +1,19 @@
 // Where the shelf is kept in the browser. Each friendship has a key of its own, so neither saving
 // one nor damage to it can touch another.
-import json
+import json { Json }
+import ./latest { Latest }
+import ./player { Player, noon }
 import ./shelf { Save, Shelf, capacity }
 
 pub const key_prefix = "friendship"
+pub const last_prefix = "last "
 const count_key = "last number"
+const played_key = "last played"
+const player_key = "last climbed as"
+
+// All that lasts from one visit to the next. The warning stays until the browser has the whole of
+// it.
+pub data Kept { shelf: Shelf, last_played: Latest<Int>, last_player: Latest<Player> }
 
 // The first has the key of the one save that there was before the shelf, so that needs no moving.
 fn key_of(number: Int) -> Text {
@@ -14,7 +23,20 @@ fn key_of(number: Int) -> Text {
 // "Start over" used to leave this under that key.
 const no_friendship = `{"scenes":[]}`
 
-pub fn read_shelf() -> Shelf {
+pub fn read() -> Kept {
+  Kept {
+    shelf: read_shelf(),
+    last_played: read_latest(played_key, 1),
+    last_player: read_latest(player_key, noon),
+  }
+}
+
+fn read_latest<T: Json + Copy + Owned>(key: Str, default: T) -> Latest<T> {
+  text = Storage.get(:local, key) else return Latest { value: default }
+  json.try_decode<Latest<T>>(text) else Latest { value: json.try_decode<T>(text) else default }
+}
+
+fn read_shelf() -> Shelf {
   var saves = Map<Int, Save>()
   for key in Storage.keys(:local) {
     number = key.strip_prefix("{key_prefix}/")?.to_int() else 1
@@ -29,13 +51,32 @@ pub fn read_shelf() -> Shelf {
   Shelf(saves, Storage.get(:local, count_key)?.to_int() else 0)
 }
 
-// Saves what it can of the friendships that differ, and returns what the browser then holds.
-pub fn write_changes(stored: Shelf, wanted: Shelf) -> Shelf {
+// Saves what it can of whatever differs, and returns what the browser then holds.
+pub fn write_changes(stored: Kept, wanted: Kept) -> Kept {
   // Saving never removes anything, so a tab that's behind can't lose what it hasn't heard of.
   claim before Storage.set(_, _, text) { text is not none }
 
+  Kept {
+    shelf: write_shelf(stored.shelf, wanted.shelf),
+    last_played: write_latest(played_key, stored.last_played, wanted.last_played),
+    last_player: write_latest(player_key, stored.last_player, wanted.last_player),
+  }
+}
+
+fn write_latest<T: Json + Copy + Equal>(
+  key: Str,
+  stored: Latest<T>,
+  wanted: Latest<T>,
+) -> Latest<T> {
+  if wanted != stored and Storage.set(:local, key, json.encode(wanted)) { wanted } else { stored }
+}
+
+fn write_shelf(stored: Shelf, wanted: Shelf) -> Shelf {
+  if wanted == stored or not Storage.set(:local, count_key, "{wanted.last_number}") {
+    return stored
+  }
+
   changed = wanted.saves.filter((number, save) => stored.saves.get(number) != save)
-  if changed.is_empty() or not write_count(wanted) { return stored }
   var saves = copy stored.saves
   for number, save in changed {
     has_room = saves.has(number) or saves.size < capacity
@@ -45,11 +86,4 @@ pub fn write_changes(stored: Shelf, wanted: Shelf) -> Shelf {
   Shelf(saves, wanted.last_number)
 }
 
-pub fn erase(stored: Shelf, number: Int) {
-  _ = Storage.set(:local, key_of(number), none)
-
-  // The save from before the shelf has a number that may never have been counted.
-  _ = write_count(stored)
-}
-
-fn write_count(shelf: Shelf) -> Bool { Storage.set(:local, count_key, "{shelf.last_number}") }
+pub fn erase(number: Int) { _ = Storage.set(:local, key_of(number), none) }
