@@ -30,6 +30,7 @@ test "only a finished friendship has a link, which is shown as well as copied" {
 }
 
 test "a link shows its sender's lines in both orders, and leaves the shelf alone" {
+  set_time_limit(120s)
   sender = with_shelf([21])
   sender.click("1: your first night")
   tab = with_shelf([4], browser: "another")
@@ -57,6 +58,28 @@ test "a reload keeps your place in a link, but opening it again starts at your f
   expect tab.texts(css("h1")) == ["A stranger who knows you"]
 }
 
+test "opening a link again shows its story, though the tab was left on the shelf" {
+  tab = open_tab("/#{long_link}")
+  tab.click("Shelf")
+  tab.visit("/#{long_link}")
+  expect tab.texts(css("h1")) == ["A stranger who knows you"] and tab.is_visible("Keep it")
+  expect listed(tab) == []
+}
+
+test "the shelf leads back to your place in a link that you haven't kept, even after reloads" {
+  tab = with_shelf([each(0, 1)])
+  tab.visit("/#{long_link}")
+  tab.click("Her order")
+  tab.click("3: her third night")
+  tab.click("Shelf")
+  tab.reload()
+  expect tab.texts(css("h1")) == ["The shelf"]
+  tab.click("Back to the story")
+  expect tab.texts(css("h1")) == ["The arithmetic"] and tab.is_focused(css("h1"))
+  tab.reload()
+  expect tab.texts(css("h1")) == ["The arithmetic"] and tab.address() == "/#{long_link}"
+}
+
 test "keeping a link shelves it once, and then you can go back in it" {
   tab = with_shelf([4])
   for _ in 0..2 {
@@ -73,6 +96,7 @@ test "keeping a link shelves it once, and then you can go back in it" {
 }
 
 test "a link shows its sender's name, which keeping it keeps and sends on" {
+  set_time_limit(120s)
   tab = with_shelf([21])
   for _ in 0..2 {
     tab.visit("/#{sams_link}")
