@@ -1,7 +1,8 @@
+import random
 import test_tabs { BrowserTab, css, open_tab, role }
 import ../link { forged_link, long_link, sams_link }
 import ../page_steps {
-  forget, go_back, listed, long_game, open, pick, play, read_through, with_shelf,
+  calls_you, forget, go_back, listed, long_game, open, pick, play, read_through, with_shelf,
 }
 
 with test_tabs
@@ -78,6 +79,28 @@ test "the shelf leads back to your place in a link that you haven't kept, even a
   expect tab.texts(css("h1")) == ["The arithmetic"] and tab.is_focused(css("h1"))
   tab.reload()
   expect tab.texts(css("h1")) == ["The arithmetic"] and tab.address() == "/#{long_link}"
+}
+
+test "whatever a tab has been showing, opening a link shows that link's story" {
+  set_time_limit(120s)
+  var rng = random.new(each(1, 2, 3, 4))
+  tab = with_shelf([1])
+  for _ in 0..8 {
+    (link, name) = [(long_link, "Noon"), (long_link, "Noon"), (sams_link, "Sam")][rng.below(3)]
+    tab.visit("/#{link}")
+    expect tab.is_visible("Keep it")
+    tab.click("Your order")
+    tab.click("1: your first night")
+    expect calls_you(tab, name)
+    for _ in 0..1 + rng.below(3) {
+      labels = tab.texts(css(".bar > button, .notice button, [role=tab]"))
+      if labels.get(rng.below(labels.size + 1)) is some(label) {
+        tab.click(label)
+      } else {
+        tab.reload()
+      }
+    }
+  }
 }
 
 test "keeping a link shelves it once, and then you can go back in it" {
