@@ -49,6 +49,9 @@ These must always hold:
 
 **Sending.** "Copy link" puts a finished story, with your name but not the friendship's, after the `#` of the site's address. Any text there is taken for a link. Opening one leaves the shelf alone until you press "Keep it", which opens the shelf's own if one has the very same story, told to the same name.
 
+- Opening a good link shows its story, whatever the tab showed before. A reload keeps your place in it.
+- "Shelf" takes the link out of the address, and "Back to the story" puts it back, at the place that you left.
+
 **Tabs and trouble.** Each tab keeps its own friendship and place, and tabs on the same one stay in step.
 
 - A new tab opens the friendship in which a choice was last made, or the shelf if that one has been forgotten. A tab that has only shown the welcome to an empty shelf still counts as new.

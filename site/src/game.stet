@@ -76,27 +76,45 @@ Bookmark is Json
 live place = storage.slot("bookmark", Bookmark {}, area: :session, shows_notice: false)
 
 // A link is on show while it's in the address. It has a bookmark of its own, so the tab's is kept.
+// Going to the shelf takes it out of the address, or opening it again would look like a reload.
 live place_in_link = storage.slot("link bookmark", Bookmark {}, area: :session, shows_notice: false)
 live link = router.fragment()
-live is_link_marked = @place_in_link.value.source == :sent(@link)
+live is_link_marked = if @place_in_link.value.is_at_shelf {
+  @link.is_empty()
+} else {
+  @place_in_link.value.source == :sent(@link)
+}
 
-live bookmark = if @link.is_empty() {
-  Bookmark { ..@place.value, source: @place.value.source else @first_source }
-} else if @is_link_marked {
+live bookmark = if @is_link_marked {
   @place_in_link.value
+} else if @link.is_empty() {
+  Bookmark { ..@place.value, source: @place.value.source else @first_source }
 } else {
   Bookmark { source: :sent(@link), night: 1 }
 }
 
-task drop_place_in_link {
+task follow_address {
   restart on @link
 
-  if not @is_link_marked and @place_in_link.value != Bookmark {} { @place_in_link.set(Bookmark {}) }
+  if not @is_link_marked { drop_place_in_link() }
+}
+
+fn drop_place_in_link() {
+  if @place_in_link.value != Bookmark {} { @place_in_link.set(Bookmark {}) }
 }
 
 fn mark(wanted: Bookmark) {
-  if wanted.source is some(:sent(_)) { return @place_in_link.set(wanted) }
-  @place.set(wanted)
+  if wanted.source is some(:sent(link)) {
+    @place_in_link.set(wanted)
+    if not wanted.is_at_shelf {
+      if @link != link { router.push("/#{link}") }
+      return
+    }
+  } else {
+    @place.set(wanted)
+    drop_place_in_link()
+  }
+
   if not @link.is_empty() { router.push("/") }
 }
 
