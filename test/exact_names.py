@@ -1,6 +1,7 @@
 #!/usr/bin/env -S python3 -B
 """A name is drawn as it was typed: with all of its spaces, and in its own direction."""
 from support.chromium import open_site
+from support.steps import type_and_enter
 
 LINE = "document.querySelector('.by-her .words')"
 
@@ -18,10 +19,7 @@ ENDS = f"""{{
 
 
 def climb_as(page, name):
-    page.wait_until("!!document.querySelector('input')")
-    page.run("document.querySelector('input').focus(); document.querySelector('input').select()")
-    page.call("Input.insertText", text=name)
-    page.call("Input.dispatchKeyEvent", type="keyDown", key="Enter", text="\r", windowsVirtualKeyCode=13)
+    type_and_enter(page, name)
     page.wait_until(f"!!{LINE}")
 
 

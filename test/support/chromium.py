@@ -8,6 +8,7 @@ import http.server
 import json
 import os
 import shutil
+import signal
 import subprocess
 import sys
 import tempfile
@@ -15,22 +16,44 @@ import threading
 import time
 
 
-class Page:
-    def __init__(self, browser):
-        self.browser, self.unread, self.calls, self.session = browser, b"", 0, None
-        target = self.call("Target.createTarget", url="about:blank")["targetId"]
-        self.session = self.call("Target.attachToTarget", targetId=target, flatten=True)["sessionId"]
+class Browser:
+    def __init__(self, command, address):
+        self.command, self.address = command, address
+        self.start()
 
-    def call(self, method, **params):
+    def start(self):
+        # Chromium takes its orders on descriptor 3, and answers on 4.
+        self.process = subprocess.Popen(
+            ["sh", "-c", 'exec "$@" 3<&0 4>&1 </dev/null >/dev/null 2>&1', "sh"] + self.command,
+            stdin=subprocess.PIPE,
+            stdout=subprocess.PIPE,
+            start_new_session=True,
+        )
+        self.unread, self.calls = b"", 0
+
+    def kill(self):
+        """Ends all of this browser's processes at once, as a crash would."""
+        os.killpg(self.process.pid, signal.SIGKILL)
+        self.process.wait()
+
+    def quit(self):
+        """Closes the browser properly, which puts all that it has stored on disk."""
+        self.send("Browser.close", {})
+        self.process.wait()
+
+    def send(self, method, params, session=None):
         self.calls += 1
         request = {"id": self.calls, "method": method, "params": params}
-        if self.session:
-            request["sessionId"] = self.session
-        self.browser.stdin.write(json.dumps(request).encode() + b"\0")
-        self.browser.stdin.flush()
+        if session:
+            request["sessionId"] = session
+        self.process.stdin.write(json.dumps(request).encode() + b"\0")
+        self.process.stdin.flush()
+
+    def call(self, method, params, session=None):
+        self.send(method, params, session)
         while True:
             while b"\0" not in self.unread:
-                more = self.browser.stdout.read1()
+                more = self.process.stdout.read1()
                 assert more, "Chromium has gone"
                 self.unread += more
             text, self.unread = self.unread.split(b"\0", 1)
@@ -39,13 +62,31 @@ class Page:
                 assert "result" in reply, reply
                 return reply["result"]
 
+    def open_tab(self, first_script=""):
+        page = Page(self)
+        page.call("Page.enable")
+        page.call("Page.addScriptToEvaluateOnNewDocument", source=first_script)
+        page.call("Page.navigate", url=self.address)
+        page.wait_until("!!document.querySelector('h1')")
+        return page
+
+
+class Page:
+    def __init__(self, browser):
+        self.browser, self.session = browser, None
+        target = self.call("Target.createTarget", url="about:blank")["targetId"]
+        self.session = self.call("Target.attachToTarget", targetId=target, flatten=True)["sessionId"]
+
+    def call(self, method, **params):
+        return self.browser.call(method, params, self.session)
+
     def run(self, script):
         reply = self.call("Runtime.evaluate", expression=script, returnByValue=True)
         assert "exceptionDetails" not in reply, reply
         return reply["result"].get("value")
 
-    def wait_until(self, condition):
-        deadline = time.monotonic() + 60
+    def wait_until(self, condition, seconds=60):
+        deadline = time.monotonic() + seconds
         while not self.run(condition):
             assert time.monotonic() < deadline, f"this never came true: {condition}"
             time.sleep(0.01)
@@ -72,7 +113,7 @@ class QuietHandler(http.server.SimpleHTTPRequestHandler):
 
 
 @contextlib.contextmanager
-def open_site():
+def open_browser():
     program = os.environ.get("CHROME_PATH") or shutil.which("chromium")
     if not program:
         with open(os.environ["SKIP_FILE"], "w") as file:
@@ -87,19 +128,18 @@ def open_site():
         if os.geteuid() == 0:
             flags.append("--no-sandbox")  # Chromium won't start as root without this.
 
-        # Chromium takes its orders on descriptor 3, and answers on 4.
-        browser = subprocess.Popen(
-            ["sh", "-c", 'exec "$@" 3<&0 4>&1 </dev/null >/dev/null 2>&1', "sh", program]
-            + flags + [f"--user-data-dir={profile}"],
-            stdin=subprocess.PIPE,
-            stdout=subprocess.PIPE,
-        )
+        command = [program] + flags + [f"--user-data-dir={profile}"]
+        browser = Browser(command, f"http://127.0.0.1:{server.server_port}/")
         try:
-            page = Page(browser)
-            page.call("Page.navigate", url=f"http://127.0.0.1:{server.server_port}/")
-            page.wait_until("!!document.querySelector('.onward')")
-            page.call("Animation.setPlaybackRate", playbackRate=0)
-            yield page
+            yield browser
         finally:
-            browser.terminate()
-            browser.wait()
+            browser.process.terminate()
+            browser.process.wait()
+
+
+@contextlib.contextmanager
+def open_site():
+    with open_browser() as browser:
+        page = browser.open_tab()
+        page.call("Animation.setPlaybackRate", playbackRate=0)
+        yield page
