@@ -60,6 +60,12 @@ These must always hold:
 - If another tab has taken that friendship a different way meanwhile, or has used its number, this tab's becomes a new friendship. If there's no room for that, it stays unsaved until there is.
 - The same goes for a friendship that another tab forgets while this one has unsaved choices in it: its story stays open, under a new number. Otherwise a forgotten friendship stays forgotten. An unsaved renaming doesn't bring it back, and forgetting it in the tab that has the unsaved choices forgets those too.
 
+**A killed browser.** A change to the shelf that's two seconds old, with no warning on show, outlasts a crash or a forced quit. Chromium can lose a minute of localStorage, so each change is also copied to a backup in IndexedDB, and the warning shows if that takes over a second.
+
+- What a kill took comes back a moment after the page opens, as if another tab had saved it. Whatever you do in that moment waits, under the warning, and is then laid over it. "Forget" waits too, and leaves alone a friendship that turns out to have changed.
+- If there's no room to put it back, it's on the shelf all the same, and new changes wait for room.
+- If the browser refuses the page its backup, saves still outlast a reload, but the warning shows from the first change.
+
 ## The rules, and what's proved
 
 Behind each friendship is one whole story of seven nights, of which you've seen only the start. When you choose something that isn't in it, a planner looks for a new story that includes your choice. The planner isn't trusted: its story is checked each time, and the choice is barred unless the check passes. It's proved that every friendship has such a story, made of the script's scenes. The rules below are proved too, except where they say otherwise, and within the limits in the next section.
@@ -75,17 +81,20 @@ Behind each friendship is one whole story of seven nights, of which you've seen 
 - **A name changes no story.** A save gives the same story whatever your name in it. A name is refused only if it's over 20 code points after trimming. Any other is kept as you typed it, but trimmed, and an empty one is "Noon". Putting it into the words is only tested.
 - **A change to the shelf touches one friendship.** Adding, playing on, renaming, keeping and forgetting each leave every other as it was. Playing only adds to a story, and only if it's still as it was shown. Neither playing nor renaming changes your name in it.
 - **A new friendship is refused just when there are twelve, and no number is reused.** The numbering is proved for one that you begin or branch. It's only tested after a reload, for a link that you keep, and when two tabs clash.
-- **"Forget" acts only after you've said yes to a warning,** and saving never deletes a save. This rests on Stet's experimental model of a page. That the warning names the right friendship, and that nothing else deletes or overwrites one, is only tested.
+- **"Forget" acts only after you've said yes to a warning,** and saving never deletes a save. This rests on Stet's experimental model of a page. Restoring the backup does delete one, if it was forgotten before a kill. That the warning names the right friendship, and that nothing else deletes or overwrites one, is only tested.
 - **Catching up with other tabs keeps their choices and yours.** Every story that they've saved is kept, as is every unsaved choice of this tab's, each with its player's name. A friendship that another tab has forgotten never comes back under its old number, and is moved to a new one just when this tab has unsaved choices in it. That nothing else is added, and that friendships keep their own names, is only tested.
 - **Going back gives just the scenes before that choice.** "Choose differently" is offered just where another choice is open, and "Tried" marks just the choices that a readable friendship on the shelf has made there. That you're offered the same choices as the first time is only tested.
 - **A link, as it was copied, can show only its sender's story and name.** One whose end is cut off can't be read. One that's been edited may show another name or story, but always a whole story that keeps the rules. A link has at most 441 characters after the `#`, or 280 for Noon. No text in a link can hang or crash the reading of it, short of running out of stack or memory. That a good link can be read, and shows the same lines once the script has changed, is only tested.
 
 ## Where the proofs stop
 
-- The proofs cover the rules, and not the page around them. Apart from the warning before "Forget", no proof says which friendship, night or name the page hands to a rule, what it draws, or that a change reaches the browser's storage and comes back. Those are only tested, and REVIEWS.md has two cases in which saving doesn't catch up after it has failed.
+- The proofs cover the rules, and not the page around them. Apart from the warning before "Forget", no proof says which friendship, night or name the page hands to a rule, what it draws, or that a change reaches the browser's storage and comes back. Those are only tested.
 - Each line is tagged by hand with what it remembers and what it does. The proofs are about those tags, and not about its English.
 - The proofs would all hold if the planner barred every choice but the one in its current story, or if every save and link were refused. Only tests show that neither happens.
 - A browser has no lock on its storage. If two tabs save the same friendship, or each begin one, within a few hundredths of a second, the later save wins.
+- A kill can take the last two seconds' changes, and a tab's place in its story. It can take up to a minute's changes if the backup is damaged, or the very last one if its tab was closed in the instant before that was copied.
+- If the backup can't be read after a kill, what's saved under the warning is written over once it can be. The tab that first reads it keeps its own choices, but another tab's are lost, and a forgetting is undone.
+- Clearing localStorage alone looks like a kill, so the shelf comes back. Clearing the site's data removes both.
 
 ## What's checked as it's built or run
 
@@ -103,6 +112,7 @@ Behind each friendship is one whole story of seven nights, of which you've seen 
 - There's no stub of line under "Choose differently". A script in test/ looks at the pixels.
 - No button works while it's still invisible. Page tests skip animations, so the scripts in test/ step through them in Chromium.
 - Each scene's name stands for the lines that it always has, and no two share a code in a link. A new scene needs a row in script.tests.
+- Saving catches up once there's room, and the warning stays until it has. After random presses, a browser that was full, and one that was killed, each end up like a twin that wasn't. Scripts in test/ really fill Chromium's storage, kill it, hold back its backup, and paste a link.
 - Saving, reloading, several tabs, a tab that has fallen behind, full storage, a damaged save, a save from before the shelf, the rule for a friendship's name, double clicks, the keyboard and a phone's width.
 
 That the rest of a line's words match its tags, and that a scene reads well both ways, has only been checked by reading. The scenery has only been looked at.
@@ -131,7 +141,7 @@ It's all in site/src.
 | player | The rules for your name, which goes wherever the script has `<name>` |
 | shelf, merging, latest | What can be done to the shelf, and how two tabs' changes are joined |
 | branching, link | Going back to a choice, and a story as a link |
-| game, saves | The page's state, and where the browser keeps it |
+| game, saves, backup | The page's state, where the browser keeps it, and the copy that outlasts a kill |
 | app, views/, picture/ | The HTML and the SVG |
 
-The page uses Stet's look, tabs and dialog. The seven nights are plain buttons in a `<nav>` and not a second row of tabs, since they're pages to turn: going to one moves the focus to its title. The reason that a choice is barred is printed on it, and isn't a tooltip, so that it can be read on a touch screen. The shelf is a plain list and not extra/data_table, since its twelve titles have no columns to sort or filter. The warning that saving has failed isn't a toast, since it has to stay for as long as it's true.
+The page uses Stet's look, tabs and dialog. The seven nights are plain buttons in a `<nav>` and not a second row of tabs, since they're pages to turn: going to one moves the focus to its title. The reason that a choice is barred is printed on it, and isn't a tooltip, so that it can be read on a touch screen. The shelf is a plain list and not extra/data_table, since its twelve titles have no columns to sort or filter. The warning that saving has failed isn't a toast, since it has to stay for as long as it's true. The backup isn't Stet's `:unsent` area, which doesn't say when it has finished restoring, or when its copy has failed.

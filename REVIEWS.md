@@ -4,7 +4,7 @@
 
 I read the rules, the script and the views, and drove the built page in Chromium. I played 40 random games, and compared the two readings, the promises made and kept, and eight of the links. I took 23 odd names through a whole game, a reload and a link. I also tried double clicks, a held Enter, a full shelf, going back, renaming, a phone's width, a save cut short, cut and edited links, the Back button, two tabs with a warning open in one, and storage that's blocked or full.
 
-I found no break in SPEC.md's rules. Both bugs come after saving has failed. To make it fail, run `FILL_STORAGE` from test/full_shelf.py in the page, and to make room again, `delete localStorage.filler`.
+I found no break in SPEC.md's rules. Both bugs come after saving has failed. To make it fail, run `FILL_STORAGE` from test/support/steps.py in the page, and to make room again, `delete localStorage.filler`.
 
 ### Bugs
 

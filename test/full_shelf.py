@@ -3,7 +3,7 @@
 import json
 
 from support.chromium import open_site
-from support.steps import FILL_STORAGE, STORY, press
+from support.steps import FILL_STORAGE, STORY, WARNING, press
 
 PLAYER = "🧣" * 20
 
@@ -24,8 +24,8 @@ with open_site() as page:
     press(page, "Lend her your red scarf", then="This isn’t being saved.")
     page.run("delete localStorage.filler")
     press(page, "I’m frightened of heights.", then="Wait ten years")
+    page.wait_until(f"!{WARNING}", seconds=5)
     assert json.loads(page.run("localStorage.friendship"))["scenes"] == STORY[:6]
-    assert not page.run("!!document.querySelector('.unsaved')"), "the warning stayed"
 
     press(page, "Shelf", then="12 of 12 places taken")
     press(page, f"Open {name_of(12)}", then="spoke 126 lines")
@@ -33,10 +33,11 @@ with open_site() as page:
     link, site = page.run("[document.querySelector('textarea').value, location.href]")
     assert link.startswith(site) and len(link) - len(site) < 500, link
 
-    page.run("localStorage.clear(); sessionStorage.clear()")
+with open_site() as page:
     page.call("Page.navigate", url="about:blank")
     page.wait_until("location.href == 'about:blank'")
-    page.call("Page.navigate", url=link)
+    page.call("Page.navigate", url=page.browser.address + link[len(site):])
     page.wait_until("!!document.querySelector('.notice')")
     press(page, "Keep it", then="Friendship 1")
+    page.wait_until(f"!{WARNING}")
     assert json.loads(page.run("localStorage.friendship")) == {"scenes": STORY, "player": PLAYER}

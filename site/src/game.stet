@@ -3,6 +3,7 @@ import json { Json }
 import router
 import storage
 import tab
+import ./backup
 import ./branching { back_at }
 import ./friendship { Friendship }
 import ./link { read_link }
@@ -21,8 +22,8 @@ var kept = copy @stored
 pub live shelf = @kept.shelf
 pub live last_player: Player = @kept.last_player.value
 
-live others_friendships = storage.watch(saves.key_prefix, on.outside_change: sync())
-live others_lasts = storage.watch(saves.last_prefix, on.outside_change: sync())
+live others_friendships = storage.watch(backup.friendship_prefix, on.outside_change: sync())
+live others_lasts = storage.watch(backup.last_prefix, on.outside_change: sync())
 
 // Takes in other tabs' saves, and saves this one's changes. It comes before each change as well as
 // after, since a tab may not have heard of the others.
@@ -42,10 +43,36 @@ fn sync() {
   }
 }
 
+// What a kill took comes back as if another tab had saved it, so this tab's changes are laid over
+// it.
+task recover_from_kill {
+  at_first = copy @stored
+  loop {
+    // A tab that can't read the backup saves all the same, and restoring it undoes those saves.
+    may_have_saved = copy backup.is_unreadable
+    if await backup.restore() and may_have_saved { @stored = copy at_first }
+    sync()
+    if backup.is_restored { return }
+    await sleep(1s)
+  }
+}
+
+// The backup is always a moment behind, which needs no warning unless it lasts.
+var is_overdue = false
+
+task notice_delay {
+  run while backup.is_due or not @is_stored
+
+  on_exit(() => @is_overdue = false)
+  await sleep(1s)
+  @is_overdue = true
+  await until false
+}
+
 // A browser doesn't say when there's room again. Hidden tabs wait until they're shown, since their
 // timers are all woken together, and they could save over each other.
 task save_what_waits {
-  run while tab.visible and not @is_saved
+  run while tab.visible and not @is_stored
 
   loop {
     await sleep(1s)
@@ -79,6 +106,7 @@ live place = storage.slot("bookmark", Bookmark {}, area: :session, shows_notice:
 // Going to the shelf takes it out of the address, or opening it again would look like a reload.
 live place_in_link = storage.slot("link bookmark", Bookmark {}, area: :session, shows_notice: false)
 live link = router.fragment()
+
 live is_link_marked = if @place_in_link.value.is_at_shelf {
   @link.is_empty()
 } else {
@@ -119,13 +147,15 @@ fn mark(wanted: Bookmark) {
 }
 
 // A new tab notes which friendship it opened, so that it keeps that one when others are played.
-var first_source: Source = if @shelf.saves.is_empty() {
-  :fresh
-} else {
-  :shelved(@kept.last_played.value)
+var first_source = last_played_source()
+
+fn last_played_source() -> Source {
+  if @shelf.saves.is_empty() { :fresh } else { :shelved(@kept.last_played.value) }
 }
 
 task keep_first_source {
+  await until not backup.is_reading
+  if backup.has_news { @first_source = last_played_source() }
   if @place.value.source is none and @first_source != :fresh {
     @place.set(Bookmark { ..@place.value, source: @first_source })
   }
@@ -161,11 +191,13 @@ pub live player: Player = @save?.player else @sent?.player else @bookmark.player
 
 tested claim is_at_rest(@friendship)
 
+live is_stored = @kept == @stored and not (@place.has_failed or @place_in_link.has_failed)
+
 pub live has_story = @opened is not none
 pub live is_sent = @source is :sent(_)
 pub live is_missing = @number is not none and @save is none
 pub live is_at_shelf = @bookmark.is_at_shelf or not (@has_story or @is_sent)
-pub live is_saved = @kept == @stored and not (@place.has_failed or @place_in_link.has_failed)
+pub live is_saved = @is_stored and not @is_overdue
 pub live can_go_back = @number is not none and @reader == :you
 pub live has_begun = @has_story and (@source != :fresh or @bookmark.night == 1)
 pub live is_over = @friendship.next_step() is none
@@ -252,6 +284,8 @@ pub fn rename(wanted: Int, shown: Save, name: Name) -> Bool {
 }
 
 pub fn forget(wanted: Int, shown: Save) -> Bool {
+  // The backup may have choices that weren't shown.
+  await until not backup.is_reading
   sync()
   if not @kept.shelf.forget(wanted, shown) { return false }
   saves.erase(wanted)

@@ -41,7 +41,7 @@ view Row(number: Int, save: Save) {
       decline: "Keep it",
       is_destructive: true,
     ) {
-      @was_behind = not game.forget(number, shown)
+      @was_behind = not await game.forget(number, shown)
       if not @was_behind { Window.focus("title") }
     }
   }

@@ -1,4 +1,5 @@
 // The first screen.
+import ../backup
 import ../game
 import ../player { longest_name, player_from }
 import ./turning { go_to_top }
@@ -26,6 +27,13 @@ pub view Welcome() {
 view WayIn() {
   var typed: Text = game.last_player
   var is_refused = false
+
+  // After a kill, the last name may come back a moment after the page opens.
+  task offer_restored_name {
+    offered = copy @typed
+    await until backup.has_news
+    if @typed == offered { @typed = game.last_player }
+  }
 
   fn climb() {
     player = player_from(@typed) else {
