@@ -2,7 +2,6 @@
 import json { Json }
 import router
 import storage
-import tab
 import ./backup
 import ./branching { back_at }
 import ./friendship { Friendship }
@@ -43,8 +42,7 @@ fn sync() {
   }
 }
 
-// What a kill took comes back as if another tab had saved it, so this tab's changes are laid over
-// it.
+// What a kill took comes back as if another tab had saved it, under this tab's own changes.
 task recover_from_kill {
   at_first = copy @stored
   loop {
@@ -72,10 +70,11 @@ task notice_delay {
 // A browser doesn't say when there's room again. Hidden tabs wait until they're shown, since their
 // timers are all woken together, and they could save over each other.
 task save_what_waits {
-  run while tab.visible and not @is_stored
+  run while not @is_stored
 
   loop {
     await sleep(1s)
+    if not Window.is_visible() { continue }
     sync()
     if @place.has_failed { @place.set(@place.value) }
     if @place_in_link.has_failed { @place_in_link.set(@place_in_link.value) }

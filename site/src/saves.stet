@@ -10,8 +10,7 @@ const count_key = "{last_prefix}number"
 const played_key = "{last_prefix}played"
 const player_key = "{last_prefix}climbed as"
 
-// All that lasts from one visit to the next. The warning stays until the browser has the whole of
-// it.
+// All that lasts from one visit to the next. The warning stays until the browser has it all.
 pub data Kept { shelf: Shelf, last_played: Latest<Int>, last_player: Latest<Player> }
 
 // The first has the key of the one save that there was before the shelf, so that needs no moving.
