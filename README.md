@@ -94,7 +94,7 @@ Behind each friendship is one whole story of seven nights, of which you've seen 
 - A browser has no lock on its storage. If two tabs save the same friendship, or each begin one, within a few hundredths of a second, the later save wins.
 - A kill can take the last two seconds' changes, and a tab's place in its story. It can take up to a minute's changes if the backup is damaged, or the very last one if its tab was closed in the instant before that was copied.
 - If the backup can't be read after a kill, what's saved under the warning is written over once it can be. The tab that first reads it keeps its own choices, but another tab's are lost, and a forgetting is undone.
-- Clearing localStorage alone looks like a kill, so the shelf comes back. Clearing the site's data removes both.
+- Clearing localStorage alone looks like a kill, so the shelf can come back. Clearing the site's data removes both.
 
 ## What's checked as it's built or run
 
@@ -112,7 +112,7 @@ Behind each friendship is one whole story of seven nights, of which you've seen 
 - There's no stub of line under "Choose differently". A script in test/ looks at the pixels.
 - No button works while it's still invisible. Page tests skip animations, so the scripts in test/ step through them in Chromium.
 - Each scene's name stands for the lines that it always has, and no two share a code in a link. A new scene needs a row in script.tests.
-- Saving catches up once there's room, and the warning stays until it has. After random presses, a browser that was full, and one that was killed, each end up like a twin that wasn't. Scripts in test/ really fill Chromium's storage, kill it, hold back its backup, and paste a link.
+- Saving catches up once there's room, and the warning stays until it has. After random presses, a browser that was full, and one that was killed, each end up like a twin that wasn't. Scripts in test/ really fill Chromium's storage, kill it, hold back its backup, and paste a link. The one in slow/ kills it after a game at a person's pace.
 - Saving, reloading, several tabs, a tab that has fallen behind, full storage, a damaged save, a save from before the shelf, the rule for a friendship's name, double clicks, the keyboard and a phone's width.
 
 That the rest of a line's words match its tags, and that a scene reads well both ways, has only been checked by reading. The scenery has only been looked at.
