@@ -57,7 +57,7 @@ These must always hold:
 - A new tab opens the friendship in which a choice was last made, or the shelf if that one has been forgotten. A tab that has only shown the welcome to an empty shelf still counts as new.
 - A choice in a tab that has fallen behind isn't played, and the tab catches up instead. Nor does such a tab forget a friendship that has changed since it was listed.
 - If saving fails, the page says so, play goes on, and everything is saved once it can be. A tab that's on show tries again every second, with no press. The warning stays until it's all saved, including your place, the numbering, the name that you last climbed with and which friendship you last played. For those last two, it's the later climb or choice that counts, whichever tab saves last.
-- If another tab has taken that friendship a different way meanwhile, or has used its number, this tab's becomes a new friendship. If there's no room for that, it stays unsaved until there is.
+- If another tab has meanwhile taken an unsaved friendship a different way, or has used its number, this tab's becomes a new friendship. If there's no room for that, it stays unsaved until there is.
 - The same goes for a friendship that another tab forgets while this one has unsaved choices in it: its story stays open, under a new number. Otherwise a forgotten friendship stays forgotten. An unsaved renaming doesn't bring it back, and forgetting it in the tab that has the unsaved choices forgets those too.
 
 **A killed browser.** A change to the shelf that's two seconds old, with no warning on show, outlasts a crash or a forced quit. Chromium can lose a minute of localStorage, so each change is also copied to a backup in IndexedDB, and the warning shows if that takes over a second.

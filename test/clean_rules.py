@@ -28,7 +28,7 @@ CONTRAST_UNDER = """async (png, label) => {
 with open_site() as page:
     page.run(f"localStorage.friendship = {json.dumps(json.dumps({'scenes': STORY}))}")
     page.run("""sessionStorage.bookmark = '{"night":3}'""")
-    page.call("Page.reload")
+    page.reload()
     page.wait_until("!!document.querySelector('.way-back small')")
     faults = []
     for width, scale in [(1360, 1), (1360, 1.5), (390, 2), (320, 3)]:

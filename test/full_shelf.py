@@ -18,7 +18,7 @@ with open_site() as page:
         save = {"scenes": STORY[:2] if number == 1 else STORY, "name": name_of(number), "player": PLAYER}
         page.run(f"localStorage[{json.dumps(key)}] = {json.dumps(json.dumps(save))}")
 
-    page.call("Page.reload")
+    page.reload()
     page.wait_until("!!document.querySelector('.tried')")
     page.run(FILL_STORAGE)
     press(page, "Lend her your red scarf", then="This isn’t being saved.")

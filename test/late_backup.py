@@ -31,6 +31,7 @@ def after_a_kill(hindrance):
         page = browser.open_tab()
         type_and_enter(page, "Sam")
         choose(page, 1)
+        page.wait_until(f"!{WARNING}")
         on_disk = page.run("JSON.stringify(localStorage)")
         choose(page, 3)
         press(page, "Begin another")

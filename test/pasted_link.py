@@ -13,7 +13,7 @@ EMPTY = "0 of 12 places taken"
 
 with open_site() as sender:
     sender.run(f"localStorage.friendship = {json.dumps(json.dumps({'scenes': STORY}))}")
-    sender.call("Page.reload")
+    sender.reload()
     press(sender, "Copy link", then="Anyone who opens it")
     fragment = sender.run("new URL(document.querySelector('textarea').value).hash")
 

@@ -80,6 +80,10 @@ class Page:
     def call(self, method, **params):
         return self.browser.call(method, params, self.session)
 
+    def reload(self):
+        # "Page.reload" answers before the old page has gone, so the next call could be cut off.
+        self.call("Page.navigate", url=self.browser.address)
+
     def run(self, script):
         reply = self.call("Runtime.evaluate", expression=script, returnByValue=True)
         assert "exceptionDetails" not in reply, reply
