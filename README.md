@@ -54,7 +54,7 @@ These must always hold:
 
 **Tabs and trouble.** Each tab keeps its own friendship and place, and tabs on the same one stay in step.
 
-- A new tab opens the friendship in which a choice was last made, or the shelf if that one has been forgotten. A tab that has only shown the welcome to an empty shelf still counts as new.
+- A new tab opens the friendship in which a choice was last made, or the shelf if that one has been forgotten, or the welcome if the shelf is empty. A tab that has only shown the welcome to an empty shelf still counts as new.
 - A choice in a tab that has fallen behind isn't played, and the tab catches up instead. Nor does such a tab forget a friendship that has changed since it was listed.
 - If saving fails, the page says so, play goes on, and everything is saved once it can be. A tab that's on show tries again every second, with no press. The warning stays until it's all saved, including your place, the numbering, the name that you last climbed with and which friendship you last played. For those last two, it's the later climb or choice that counts, whichever tab saves last.
 - If another tab has meanwhile taken an unsaved friendship a different way, or has used its number, this tab's becomes a new friendship. If there's no room for that, it stays unsaved until there is.
@@ -95,6 +95,7 @@ Behind each friendship is one whole story of seven nights, of which you've seen 
 - A kill can take the last two seconds' changes, and a tab's place in its story. It can take up to a minute's changes if the backup is damaged, or the very last one if its tab was closed in the instant before that was copied.
 - If the backup can't be read after a kill, what's saved under the warning is written over once it can be. The tab that first reads it keeps its own choices, but another tab's are lost, and a forgetting is undone.
 - Clearing localStorage alone looks like a kill, so the shelf can come back. Clearing the site's data removes both.
+- A tab that's still running an older build isn't catered for.
 
 ## What's checked as it's built or run
 
