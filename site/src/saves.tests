@@ -1,9 +1,10 @@
 // Several tabs at once, and saving that fails.
 import random
-import test_tabs { BrowserTab, css, open_tab, role }
+import test_tabs { BrowserTab, css, open_tab, role, wait }
 import ./link { long_link }
 import ./page_steps {
-  behind_its_back, forget, listed, long_game, not_saved, open, pick, play, press_any, with_shelf,
+  behind_its_back, climb_as, name_field, forget, listed, long_game, not_saved, open, pick, play,
+  press_any, with_shelf,
 }
 
 with test_tabs
@@ -36,6 +37,31 @@ test "a tab that has only shown the welcome is still new, but one that has climb
 test "a new tab shows the shelf if the last played has been forgotten" {
   forget(with_shelf([1, 1]), "Friendship 2")
   expect open_tab("/").texts(css(".friendship h2")) == ["Friendship 1"]
+}
+
+test "a new tab shows the welcome if the shelf has been emptied, and the numbering goes on" {
+  first = open_tab("/")
+  climb_as(first, "Sam")
+  play(first, long_game[..1])
+  forget(first, "Friendship 1")
+  second = open_tab("/")
+  expect second.value(name_field) == "Sam"
+  play(second, long_game[..1])
+  expect listed(second) == ["Friendship 2: Night 1"]
+}
+
+test "a tab hears of another's climb without a press" {
+  tab = open_tab("/#unreadable")
+  climb_as(open_tab("/"), "Anna")
+  tab.click("Go on without it")
+  expect tab.value(name_field) == "Anna"
+}
+
+test "another tab's climb leaves alone a welcome that's on show" {
+  tab = open_tab("/")
+  climb_as(open_tab("/"), "Anna")
+  wait(2s)
+  expect tab.value(name_field) == "Noon"
 }
 
 test "tabs that don't hear each other choose by turns in two friendships, and lose nothing" {

@@ -86,6 +86,16 @@ test "a name is trimmed and kept, and one that's blank or too long is refused" {
   expect listed(tab) == ["The red scarf: Night 4"]
 }
 
+test "two friendships can share a name, and forgetting one leaves the other" {
+  tab = with_shelf([1, 4])
+  for number in 1..=2 { rename(tab, "Friendship {number}", "Same") }
+  expect listed(tab) == ["Same: Night 1", "Same: Night 2"]
+  tab.click(css(".friendship:first-child button", text: "Forget"))
+  tab.click("Forget her")
+  tab.reload()
+  expect listed(tab) == ["Same: Night 2"]
+}
+
 test "with twelve on the shelf another is refused, until one has been forgotten" {
   tab = with_shelf(List.filled(12, 1))
   twelve = List.filled_by(12, at => "Friendship {at + 1}: Night 1")
@@ -122,4 +132,19 @@ test "a damaged friendship harms no other, and is listed until it's forgotten" {
   forget(tab, "Friendship 2")
   tab.reload()
   expect listed(tab) == ["Friendship 1: Night 2", "Friendship 3: Night 3"]
+}
+
+test "an unreadable friendship takes up a place until it's forgotten, and its number isn't reused" {
+  tab = with_shelf(List.filled(12, 1))
+  tab.store(:local, "friendship/5", "][")
+  tab.reload()
+  tab.click("Shelf")
+  expect listed(tab)[4] == "Friendship 5: Unreadable" and tab.is_visible("12 of 12 places taken")
+  tab.click("Begin another")
+  expect tab.has_text(role(:dialog), "It holds twelve friendships.")
+  tab.click("Not now")
+  forget(tab, "Friendship 5")
+  tab.click("Begin another")
+  play(tab, long_game[..1])
+  expect tab.texts(css(".bar .name")) == ["Friendship 13"]
 }

@@ -104,6 +104,17 @@ test "a choice that has been tried can be made again, and you can go further bac
   expect listed(tab) == ["Friendship 1: Night 2", "Friendship 2: Night 2 · branched on night 1"]
 }
 
+test "you've still gone back after a look at the shelf, but not once you open the friendship" {
+  tab = with_shelf([4])
+  go_back(tab, 1, "Will I see you again?")
+  tab.click("Shelf")
+  tab.click("Back to the story")
+  expect tab.has_text(css(".notice"), "You’ve gone back.") and tab.is_visible("What do you ask?")
+  open(tab, "Friendship 1")
+  expect tab.texts(css("h1, .notice, #choose")) == ["The rain", "What do you give?"]
+  expect listed(tab) == ["Friendship 1: Night 2"]
+}
+
 test "with a full shelf you can go back and look, but the choice is refused" {
   tab = with_shelf(List.filled(12, 1))
   twelve = listed(tab)

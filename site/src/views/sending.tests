@@ -2,7 +2,7 @@ import random
 import test_tabs { BrowserTab, css, open_tab, role }
 import ../link { forged_link, long_link, sams_link }
 import ../page_steps {
-  calls_you, forget, go_back, listed, long_game, open, pick, play, read_through, with_shelf,
+  calls_you, forget, go_back, listed, long_game, open, pick, play, read_through, rename, with_shelf,
 }
 
 with test_tabs
@@ -140,6 +140,21 @@ test "a link shows its sender's name, which keeping it keeps and sends on" {
   expect tab.is_visible("I’m here, Noon. I’m right here.")
   tab.click("Keep it")
   expect tab.texts(css(".bar .name")) == ["Friendship 1"]
+}
+
+test "renaming doesn't change a link, and neither it nor keeping counts as a choice" {
+  annas_link = "416e6e61-{long_link}"
+  tab = with_shelf([1])
+  tab.visit("/#{annas_link}")
+  expect calls_you(tab, "Anna")
+  tab.click("Keep it")
+  tab.click("Copy link")
+  copied = tab.value("Link")
+  rename(tab, "Friendship 2", "Hers")
+  open(tab, "Hers")
+  tab.click("Copy link")
+  expect tab.value("Link") == copied and copied.ends_with("/#{annas_link}")
+  expect open_tab("/").texts(css(".bar .name")) == ["Friendship 1"]
 }
 
 test "a full shelf refuses a new link until there's room, but opens one that it has" {
