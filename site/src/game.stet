@@ -1,6 +1,4 @@
 // The shelf, the friendship that this tab has open, and the place in it that's on show.
-import json { Json }
-import router
 import storage
 import ./backup
 import ./branching { back_at }
@@ -9,7 +7,8 @@ import ./link { read_link }
 import ./merging { merge }
 import ./nights { Night, Person, Step, night_of }
 import ./offers { choose, first_meeting, is_at_rest }
-import ./player { Player, noon }
+import ./place { Bookmark, Source, mark }
+import ./player { Player }
 import ./saves
 import ./scene { Scene }
 import ./shelf { Name, Save }
@@ -37,9 +36,7 @@ fn sync() {
   @kept.last_played.catch_up(@stored.last_played, found.last_played)
   @kept.last_player.catch_up(@stored.last_player, found.last_player)
   @stored = saves.write_changes(found, @kept)
-  if @place.value.source is some(:shelved(number)) and merged.moved.get(number) is some(moved_to) {
-    @place.set(Bookmark { ..@place.value, source: :shelved(moved_to) })
-  }
+  place.follow_friendship(merged.moved)
 }
 
 // What a kill took comes back as if another tab had saved it, under this tab's own changes.
@@ -76,105 +73,35 @@ task save_what_waits {
     await sleep(1s)
     if not Window.is_visible() { continue }
     sync()
-    if @place.has_failed { @place.set(@place.value) }
-    if @place_in_link.has_failed { @place_in_link.set(@place_in_link.value) }
+    place.write_again()
   }
 }
 
-// A friendship is `fresh` until its first choice.
-pub type Source = fresh | shelved(Int) | sent(link: Text)
-pub Source is Json
-
-// With no night, it's at the latest one.
-data Bookmark {
-  is_in_her_order: Bool = false,
-  night: Night? = none,
-  source: Source? = none,
-  gone_back_to: Step? = none,
-  is_at_shelf: Bool = false,
-  // A fresh friendship has no save to keep this in.
-  player: Player = noon,
+// A new tab opens the friendship that was last played, which a kill may have taken.
+task open_last_played {
+  place.open_if_new(last_played_source())
+  await until not backup.is_reading
+  if backup.has_news { place.open_if_new(last_played_source()) }
+  place.stop_being_new()
 }
-
-Bookmark is Json
-
-// Each tab keeps its own place, so the two orders can be read side by side.
-live place = storage.slot("bookmark", Bookmark {}, area: :session, shows_notice: false)
-
-// A link is on show while it's in the address. It has a bookmark of its own, so the tab's is kept.
-// Going to the shelf takes it out of the address, or opening it again would look like a reload.
-live place_in_link = storage.slot("link bookmark", Bookmark {}, area: :session, shows_notice: false)
-live link = router.fragment()
-
-live is_link_marked = if @place_in_link.value.is_at_shelf {
-  @link.is_empty()
-} else {
-  @place_in_link.value.source == :sent(@link)
-}
-
-live bookmark = if @is_link_marked {
-  @place_in_link.value
-} else if @link.is_empty() {
-  Bookmark { ..@place.value, source: @place.value.source else @first_source }
-} else {
-  Bookmark { source: :sent(@link), night: 1 }
-}
-
-task follow_address {
-  restart on @link
-
-  if not @is_link_marked { drop_place_in_link() }
-}
-
-fn drop_place_in_link() {
-  if @place_in_link.value != Bookmark {} { @place_in_link.set(Bookmark {}) }
-}
-
-fn mark(wanted: Bookmark) {
-  if wanted.source is some(:sent(link)) {
-    @place_in_link.set(wanted)
-    if not wanted.is_at_shelf {
-      if @link != link { router.push("/#{link}") }
-      return
-    }
-  } else {
-    @place.set(wanted)
-    drop_place_in_link()
-  }
-
-  if not @link.is_empty() { router.push("/") }
-}
-
-// A new tab notes which friendship it opened, so that it keeps that one when others are played.
-var first_source = last_played_source()
 
 fn last_played_source() -> Source {
   if @shelf.saves.is_empty() { :fresh } else { :shelved(@kept.last_played.value) }
 }
 
-task keep_first_source {
-  await until not backup.is_reading
-  if backup.has_news { @first_source = last_played_source() }
-  if @place.value.source is none and @first_source != :fresh {
-    @place.set(Bookmark { ..@place.value, source: @first_source })
-  }
-}
-
-live source = @bookmark.source else @first_source
-
-live number: Int? = match @source {
+live number: Int? = match place.source {
   :shelved(number) => number
   :fresh | :sent(_) => none
 }
 
 live save: Save? = if @number is some(number) { @shelf.saves.get(number) } else { none }
-live sent = if @source is :sent(link) { read_link(link) } else { none }
+live sent = if place.source is :sent(link) { read_link(link) } else { none }
 
 pub live title: Text? = if @number is some(number) { @save?.title(number) } else { none }
-pub live gone_back_to = @bookmark.gone_back_to
+pub live gone_back_to = place.bookmark.gone_back_to
 
 // These are none if the friendship has been forgotten, or can't be read.
-live whole = match @source {
+live whole = match place.source {
   :fresh => some(first_meeting())
   :shelved(_) => @save?.friendship()
   :sent(_) => @sent?.friendship
@@ -186,23 +113,23 @@ live opened: Friendship? = match (@whole, @gone_back_to) {
 }
 
 pub live friendship = @opened else first_meeting()
-pub live player: Player = @save?.player else @sent?.player else @bookmark.player
+pub live player: Player = @save?.player else @sent?.player else place.bookmark.player
 
 tested claim is_at_rest(@friendship)
 
-live is_stored = @kept == @stored and not (@place.has_failed or @place_in_link.has_failed)
+live is_stored = @kept == @stored and not place.is_unwritten
 
 pub live has_story = @opened is not none
-pub live is_sent = @source is :sent(_)
+pub live is_sent = place.source is :sent(_)
 pub live is_missing = @number is not none and @save is none
-pub live is_at_shelf = @bookmark.is_at_shelf or not (@has_story or @is_sent)
+pub live is_at_shelf = place.bookmark.is_at_shelf or not (@has_story or @is_sent)
 pub live is_saved = @is_stored and not @is_overdue
 pub live can_go_back = @number is not none and @reader == :you
-pub live has_begun = @has_story and (@source != :fresh or @bookmark.night == 1)
+pub live has_begun = @has_story and (place.source != :fresh or place.bookmark.night == 1)
 pub live is_over = @friendship.next_step() is none
 pub live latest_night = night_of(@friendship.steps_taken - 1)
-pub live night: Night = min(@bookmark.night else @latest_night, @latest_night)
-pub live reader: Person = if @is_over and @bookmark.is_in_her_order { :her } else { :you }
+pub live night: Night = min(place.bookmark.night else @latest_night, @latest_night)
+pub live reader: Person = if @is_over and place.bookmark.is_in_her_order { :her } else { :you }
 
 pub data ShelfIsFull {}
 
@@ -234,27 +161,27 @@ pub fn play(scene: Scene) {
 
 fn shelve(new_save: Save) {
   added = @kept.shelf.add(new_save) else fail ShelfIsFull {}
-  mark(Bookmark { ..@bookmark, source: :shelved(added), gone_back_to: none })
+  mark(Bookmark { ..place.bookmark, source: :shelved(added), gone_back_to: none })
 }
 
 pub fn keep() {
   sync()
   shelved = @kept.shelf.keep(@friendship.told().map(told => told.name), @player)
     else fail ShelfIsFull {}
-  mark(Bookmark { ..@bookmark, source: :shelved(shelved) })
+  mark(Bookmark { ..place.bookmark, source: :shelved(shelved) })
   sync()
 }
 
 pub fn turn_to(person: Person, wanted: Night) {
-  mark(Bookmark { ..@bookmark, is_in_her_order: person == :her, night: wanted })
+  mark(Bookmark { ..place.bookmark, is_in_her_order: person == :her, night: wanted })
 }
 
 pub fn go_back_to(step: Step) {
-  mark(Bookmark { source: @source, night: night_of(step), gone_back_to: step })
+  mark(Bookmark { source: place.source, night: night_of(step), gone_back_to: step })
 }
 
 pub fn stop_going_back() {
-  mark(Bookmark { source: @source, night: @gone_back_to.map(step => night_of(step)) })
+  mark(Bookmark { source: place.source, night: @gone_back_to.map(step => night_of(step)) })
 }
 
 pub fn begin_another() {
@@ -265,7 +192,7 @@ pub fn begin_another() {
 
 pub fn show_shelf(is_shown: Bool) {
   sync()
-  mark(Bookmark { ..@bookmark, is_at_shelf: is_shown })
+  mark(Bookmark { ..place.bookmark, is_at_shelf: is_shown })
 }
 
 pub fn open(wanted: Int) {
