@@ -37,7 +37,7 @@ view Page() {
     </aside>
     <main>
       <Bar/>
-      if not game.is_saved {
+      if game.needs_warning {
         <p class="alert warning unsaved" role="alert">
           "This isn’t being saved. You can play on, but what’s new may be lost if you leave the page."
         </p>

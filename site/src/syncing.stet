@@ -1,0 +1,116 @@
+// Keeps this tab's copy of the shelf in step with the browser.
+import storage
+import ./backup
+import ./merging { merge }
+import ./place { Source }
+import ./player { Player }
+import ./saves { Kept }
+import ./shelf { Save }
+
+// What the browser held when this tab last looked, and the same with this tab's unsaved changes.
+var last_seen = saves.read()
+var mine = copy @last_seen
+
+pub live shelf = @mine.shelf
+pub live last_player: Player = @mine.last_player.value
+
+// This is the only way for a command to change what lasts. It catches up first, since the tab may
+// not have heard of the others, so `make_change` may find that what's on show has changed.
+pub fn change<R: Owned, E>(make_change: fn(edit Kept) -> R fails E) -> R fails E {
+  sync()
+
+  // It's given a copy so that it can still read what's on show, which comes from `mine`.
+  var changed = copy @mine
+  outcome = make_change(edit changed)
+  if changed != @mine {
+    @mine = changed
+    sync()
+  }
+
+  outcome
+}
+
+// Forgetting is the one change that removes a save, which `sync` never does.
+pub fn forget(number: Int, shown: Save) -> Bool {
+  // The backup may have choices that weren't shown.
+  await until not backup.is_reading
+  change(lasting => {
+    is_done = lasting.shelf.forget(number, shown)
+    if is_done { saves.erase(number) }
+    is_done
+  })
+}
+
+// Takes in other tabs' saves, and saves this one's changes.
+pub fn sync() {
+  theirs = saves.read()
+  merged = merge(@last_seen.shelf, @mine.shelf, theirs.shelf)
+  @mine.shelf = merged.shelf
+  if merged.moved.get(@mine.last_played.value) is some(moved_to) {
+    @mine.last_played.replace(moved_to, @mine.last_played.at)
+  }
+
+  @mine.last_played.catch_up(@last_seen.last_played, theirs.last_played)
+  @mine.last_player.catch_up(@last_seen.last_player, theirs.last_player)
+  @last_seen = saves.write_changes(theirs, @mine)
+  place.follow_friendship(merged.moved)
+}
+
+// Nothing reads these two, but each is a listener that lasts as long as it's declared. Without
+// them, this tab wouldn't hear of another's saves until its own next press.
+live friendship_listener = storage.watch(backup.friendship_prefix, on.outside_change: sync())
+live last_listener = storage.watch(backup.last_prefix, on.outside_change: sync())
+
+live has_unwritten_changes = @mine != @last_seen or place.is_unwritten
+
+// A browser doesn't say when there's room again. Hidden tabs wait until they're shown, since their
+// timers are all woken together, and they could save over each other.
+task write_what_waits {
+  run while @has_unwritten_changes
+
+  loop {
+    await sleep(1s)
+    if not Window.is_visible() { continue }
+    sync()
+    place.write_again()
+  }
+}
+
+// The backup is always a moment behind, which needs no warning unless it lasts.
+var is_overdue = false
+
+task notice_delay {
+  run while backup.is_due or @has_unwritten_changes
+
+  on_exit(() => @is_overdue = false)
+  await sleep(1s)
+  @is_overdue = true
+  await until false
+}
+
+pub live needs_warning = @has_unwritten_changes or @is_overdue
+
+// What a kill took comes back as if another tab had saved it, under this tab's own changes.
+task recover_from_kill {
+  at_first = copy @last_seen
+  loop {
+    // A tab that can't read the backup saves all the same, and restoring it undoes those saves.
+    may_have_saved = copy backup.is_unreadable
+    if await backup.restore() and may_have_saved { @last_seen = copy at_first }
+    sync()
+    if backup.is_restored { return }
+    await sleep(1s)
+  }
+}
+
+// A new tab opens the friendship that was last played, which a kill may have taken.
+task open_last_played {
+  place.open_if_new(last_played_source())
+  await until not backup.is_reading
+  if backup.has_news { place.open_if_new(last_played_source()) }
+  place.stop_being_new()
+}
+
+fn last_played_source() -> Source {
+  if @shelf.saves.is_empty() { :fresh } else { :shelved(@mine.last_played.value) }
+}
