@@ -1,6 +1,7 @@
 import router
 import widgets/dialog
 import widgets/tabs
+import ./commands
 import ./game
 import ./loans { aloft_after }
 import ./nights { Person }
@@ -65,7 +66,7 @@ view Story() {
       aria-label="Order"
       items={Person.all}
       selected={game.reader}
-      on.select={game.turn_to(value, game.night)}
+      on.select={commands.turn_to(value, game.night)}
     >
       view label(reader) {
         if reader == :you { "Your order" } else { "Her order" }

@@ -2,6 +2,7 @@ import json
 import test_tabs { css, open_blank_tab, open_tab, wait }
 import ./page_steps { begin, listed, not_saved, pick, play_to_the_end, play_until }
 import ./players { played_at_random }
+import ./shelf { Save }
 
 with test_tabs
 

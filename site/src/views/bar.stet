@@ -1,5 +1,6 @@
 // The bar at the top of every screen, which names the friendship and leads to the others.
 import widgets/dialog
+import ../commands
 import ../game
 import ../link { link_to }
 import ./sending { CopyLink }
@@ -24,12 +25,12 @@ pub view Bar() {
 }
 
 fn begin_another() {
-  game.begin_another() catch game.ShelfIsFull(_) { return explain_full_shelf() }
+  commands.begin_another() catch commands.ShelfIsFull(_) { return explain_full_shelf() }
   go_to_top()
 }
 
 fn show_shelf(is_shown: Bool) {
-  game.show_shelf(is_shown)
+  commands.show_shelf(is_shown)
   go_to_top()
 }
 

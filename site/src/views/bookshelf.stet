@@ -1,5 +1,6 @@
 // The list of the friendships that this browser keeps.
 import widgets/dialog
+import ../commands
 import ../game
 import ../nights { night_of }
 import ../shelf { Name, Save, capacity, name_from }
@@ -41,7 +42,7 @@ view Row(number: Int, save: Save) {
       decline: "Keep it",
       is_destructive: true,
     ) {
-      @was_behind = not await game.forget(number, shown)
+      @was_behind = not await commands.forget(number, shown)
       if not @was_behind { Window.focus("title") }
     }
   }
@@ -67,7 +68,7 @@ view Row(number: Int, save: Save) {
           class="small"
           aria-label="Open {@title}"
           on.click={
-            game.open(number)
+            commands.open(number)
             go_to_top()
           }
         >
@@ -87,7 +88,7 @@ view Row(number: Int, save: Save) {
     if @is_renaming {
       <Renaming
         title={@title}
-        on.rename={@was_behind = not game.rename(number, save, value)}
+        on.rename={@was_behind = not commands.rename(number, save, value)}
         on.close={@is_renaming = false}
       />
     }

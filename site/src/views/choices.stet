@@ -1,5 +1,6 @@
 // The things that you could ask, give or confess next.
 import ../branching { tried_at }
+import ../commands
 import ../game
 import ../nights { Beat, Step, beat_of }
 import ../offers { Offer, offers_for }
@@ -36,7 +37,7 @@ pub view Choices(step: Step) {
 }
 
 fn pick(step: Step, scene: Scene) {
-  game.play(scene) catch game.ShelfIsFull(_) { return bar.explain_full_shelf() }
+  commands.play(scene) catch commands.ShelfIsFull(_) { return bar.explain_full_shelf() }
   Window.focus("step-{step}")
   Window.scroll_to("step-{step}")
 }

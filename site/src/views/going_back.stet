@@ -1,5 +1,6 @@
 // The way back to a choice that has been made, and the way out again.
 import ../branching { had_another_choice }
+import ../commands
 import ../game
 import ../nights { Step }
 import ../player { addressed_to }
@@ -24,7 +25,7 @@ pub view WayBack(step: Step) {
 }
 
 fn enter(step: Step) {
-  game.go_back_to(step)
+  commands.go_back_to(step)
   Window.focus("gone-back")
   Window.scroll_to("gone-back")
 }
@@ -37,7 +38,7 @@ pub view GoneBack(step: Step, title: Str) {
 }
 
 fn leave(step: Step) {
-  game.stop_going_back()
+  commands.stop_going_back()
   Window.focus("step-{step}")
   Window.scroll_to("step-{step}")
 }

@@ -1,7 +1,7 @@
 // Sending a friendship, and being sent one.
 import browser
 import router
-import ../game
+import ../commands
 import ./bar
 import ./turning { go_to_top }
 
@@ -37,7 +37,7 @@ pub view Sent() {
 }
 
 fn keep() {
-  game.keep() catch game.ShelfIsFull(_) { return bar.explain_full_shelf() }
+  commands.keep() catch commands.ShelfIsFull(_) { return bar.explain_full_shelf() }
   go_to_top()
 }
 

@@ -1,5 +1,5 @@
 // Going from one night to another.
-import ../game
+import ../commands
 import ../nights { Night, Person }
 
 pub view Onward(reader: Person, night: Night, children: view()) {
@@ -7,7 +7,7 @@ pub view Onward(reader: Person, night: Night, children: view()) {
 }
 
 pub fn turn_to(reader: Person, night: Night) {
-  game.turn_to(reader, night)
+  commands.turn_to(reader, night)
   go_to_top()
 }
 

@@ -1,5 +1,6 @@
 // The first screen.
 import ../backup
+import ../commands
 import ../game
 import ../player { longest_name, player_from }
 import ./turning { go_to_top }
@@ -41,7 +42,7 @@ view WayIn() {
       return Window.focus("player")
     }
 
-    game.climb(player)
+    commands.climb(player)
     go_to_top()
   }
 
