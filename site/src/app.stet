@@ -1,6 +1,7 @@
 import router
 import widgets/dialog
 import widgets/tabs
+import ./backup
 import ./commands
 import ./game
 import ./loans { aloft_after }
@@ -19,6 +20,7 @@ import ./views/welcome { Welcome }
 
 // A friendship can't be got back, so no button forgets one without asking.
 claim before saves.erase(_) { dialog.confirm(is_destructive: true) returned true }
+claim before backup.note_erased(_) { dialog.confirm(is_destructive: true) returned true }
 claim before Shelf.forget(_, _, _) { dialog.confirm(is_destructive: true) returned true }
 
 view Page() {

@@ -1,11 +1,10 @@
-// The texts that last from one visit to the next. Every tab can read and write them at once, but a
-// browser that's killed can lose a minute of them. So after each change they're all copied to a
-// file, which goes straight to the disk, and they're put back from it as the page opens.
+// The copy of the saves that outlasts a kill. Every tab can read and write localStorage at once,
+// but a browser that's killed can lose a minute of it. So after each change its texts are all
+// copied to a file in IndexedDB, which goes straight to the disk, and they're put back as the page
+// opens.
 import json { Json }
+import ./saves
 
-pub const friendship_prefix = "friendship"
-pub const last_prefix = "last "
-const edition_key = "edition"
 const file_key = "backup"
 
 // Each copy has the next edition, which is noted beside the texts. So a kill that takes any of the
@@ -18,7 +17,7 @@ Snapshot is Json { is_saved = true }
 type Stage = reading | unreadable | restoring(Snapshot) | restored
 
 var stage = Stage.reading
-var first_edition = local_edition()
+var first_edition = saves.read_edition()
 
 // This is true once the file has been found to have more than the page opened with.
 pub var has_news = false
@@ -30,37 +29,20 @@ pub live is_restored = @stage == :restored
 // This is true from a change until the file has it.
 pub var is_due = false
 
-fn local_edition() -> Int { Storage.get(:local, edition_key)?.to_int() else 0 }
-
-fn local_texts() -> Map<Text, Text> {
-  var texts = Map<Text, Text>()
-  for key in Storage.keys(:local) {
-    is_ours = key.starts_with(friendship_prefix) or key.starts_with(last_prefix)
-    if is_ours and Storage.get(:local, key) is some(text) { texts[key] = text }
-  }
-
-  texts
-}
-
 // The file's copy, if it has what a kill took and no tab has put that back yet.
 fn to_restore() -> Snapshot? {
-  if @stage is :restoring(copied) and copied.edition > local_edition() { copied } else { none }
+  if @stage is :restoring(copied) and copied.edition > saves.read_edition() { copied } else { none }
 }
 
-pub fn texts() -> Map<Text, Text> { to_restore()?.texts else local_texts() }
+pub fn texts() -> Map<Text, Text> { to_restore()?.texts else saves.read_texts() }
 
-// Returns false if there's no room, or if restoring might yet write over this.
-pub fn set(key: Str, text: Str) -> Bool {
-  if @is_reading or to_restore() is not none { return false }
-  if Storage.get(:local, key) == text { return true }
-  if not Storage.set(:local, key, text) { return false }
-  @is_due = true
-  true
-}
+// Whatever is saved while this is true could be lost to the file's copy.
+pub fn may_write_over_saves() -> Bool { @is_reading or to_restore() is not none }
 
-pub fn remove(key: Str) {
-  if edit @stage is :restoring(copied) { _ = copied.texts.swap_remove(key) }
-  _ = Storage.set(:local, key, none)
+pub fn note_change() { @is_due = true }
+
+pub fn note_erased(number: Int) {
+  if edit @stage is :restoring(copied) { _ = copied.texts.swap_remove(saves.key_of(number)) }
   @is_due = true
 }
 
@@ -76,11 +58,11 @@ pub fn restore() -> Bool {
   }
 
   @has_news = copied.edition > @first_edition
-  is_behind = copied.edition > local_edition()
+  is_behind = copied.edition > saves.read_edition()
   @stage = if is_behind and not put_back(copied) { :restoring(copied) } else { :restored }
 
   // A tab may have gone before it could copy its last change.
-  if local_edition() > 0 and texts() != copied.texts { @is_due = true }
+  if saves.read_edition() > 0 and texts() != copied.texts { @is_due = true }
   is_behind
 }
 
@@ -93,17 +75,9 @@ fn read_file() -> Snapshot? {
   }
 }
 
+// The edition goes last, so that the texts count as behind until they're all there.
 fn put_back(copied: Snapshot) -> Bool {
-  for key, _ in local_texts() {
-    if not copied.texts.has(key) { _ = Storage.set(:local, key, none) }
-  }
-
-  var is_whole = true
-  for key, text in copied.texts {
-    if not Storage.set(:local, key, text) { is_whole = false }
-  }
-
-  is_whole and Storage.set(:local, edition_key, "{copied.edition}")
+  saves.replace_texts(copied.texts) and saves.write_edition(copied.edition)
 }
 
 task copy_changes {
@@ -125,7 +99,7 @@ fn copy_texts() -> Bool {
 }
 
 fn next_edition() -> Snapshot? {
-  edition = local_edition() + 1
-  if not Storage.set(:local, edition_key, "{edition}") { return none }
-  Snapshot { edition, texts: local_texts() }
+  edition = saves.read_edition() + 1
+  if not saves.write_edition(edition) { return none }
+  Snapshot { edition, texts: saves.read_texts() }
 }

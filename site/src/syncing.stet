@@ -8,7 +8,7 @@ import ./saves { Kept }
 import ./shelf { Save }
 
 // What the browser held when this tab last looked, and the same with this tab's unsaved changes.
-var last_seen = saves.read()
+var last_seen = saves.decode(backup.texts())
 var mine = copy @last_seen
 
 pub live shelf = @mine.shelf
@@ -35,15 +35,16 @@ pub fn forget(number: Int, shown: Save) -> Bool {
   // The backup may have choices that weren't shown.
   await until not backup.is_reading
   change(lasting => {
-    is_done = lasting.shelf.forget(number, shown)
-    if is_done { saves.erase(number) }
-    is_done
+    if not lasting.shelf.forget(number, shown) { return false }
+    saves.erase(number)
+    backup.note_erased(number)
+    true
   })
 }
 
 // Takes in other tabs' saves, and saves this one's changes.
 pub fn sync() {
-  theirs = saves.read()
+  theirs = saves.decode(backup.texts())
   merged = merge(@last_seen.shelf, @mine.shelf, theirs.shelf)
   @mine.shelf = merged.shelf
   if merged.moved.get(@mine.last_played.value) is some(moved_to) {
@@ -52,14 +53,15 @@ pub fn sync() {
 
   @mine.last_played.catch_up(@last_seen.last_played, theirs.last_played)
   @mine.last_player.catch_up(@last_seen.last_player, theirs.last_player)
-  @last_seen = saves.write_changes(theirs, @mine)
+  @last_seen = if backup.may_write_over_saves() { theirs } else { saves.write_changes(theirs, @mine) }
+  if @last_seen != theirs { backup.note_change() }
   place.follow_friendship(merged.moved)
 }
 
 // Nothing reads these two, but each is a listener that lasts as long as it's declared. Without
 // them, this tab wouldn't hear of another's saves until its own next press.
-live friendship_listener = storage.watch(backup.friendship_prefix, on.outside_change: sync())
-live last_listener = storage.watch(backup.last_prefix, on.outside_change: sync())
+live friendship_listener = storage.watch(saves.friendship_prefix, on.outside_change: sync())
+live last_listener = storage.watch(saves.last_prefix, on.outside_change: sync())
 
 live has_unwritten_changes = @mine != @last_seen or place.is_unwritten
 
