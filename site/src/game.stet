@@ -14,6 +14,8 @@ pub live shelf = syncing.shelf
 pub live last_player = syncing.last_player
 pub live needs_warning = syncing.needs_warning
 
+pub fn recovered_player() -> Player { await syncing.recovered_player() }
+
 pub live number: Int? = match place.source {
   :shelved(number) => number
   :fresh | :sent(_) => none

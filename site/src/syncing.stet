@@ -1,6 +1,13 @@
-// Keeps this tab's copy of the shelf in step with the browser.
+// Keeps this tab's copy of what lasts in step with the browser. From the press to the disk:
+//
+// 1. A command calls `change`, which makes the change in this tab's copy.
+// 2. `sync` lays that over whatever other tabs have saved (merging.stet), and writes it to
+//    localStorage (saves.stet). If there's no room, `write_what_waits` keeps trying.
+// 3. A moment later it's copied to a file (backup.stet), since a kill can undo step 2.
+//
+// The way back is `recover_from_kill`, which runs each time that the page opens.
 import storage
-import ./backup
+import ./backup { Snapshot }
 import ./merging { merge }
 import ./place { Source }
 import ./player { Player }
@@ -8,7 +15,7 @@ import ./saves { Kept }
 import ./shelf { Save }
 
 // What the browser held when this tab last looked, and the same with this tab's unsaved changes.
-var last_seen = saves.decode(backup.texts())
+var last_seen = saves.decode(backup.restored_texts())
 var mine = copy @last_seen
 
 pub live shelf = @mine.shelf
@@ -33,7 +40,7 @@ pub fn change<R: Owned, E>(make_change: fn(edit Kept) -> R fails E) -> R fails E
 // Forgetting is the one change that removes a save, which `sync` never does.
 pub fn forget(number: Int, shown: Save) -> Bool {
   // The backup may have choices that weren't shown.
-  await until not backup.is_reading
+  await backup.wait_for_first_try()
   change(lasting => {
     if not lasting.shelf.forget(number, shown) { return false }
     saves.erase(number)
@@ -44,7 +51,7 @@ pub fn forget(number: Int, shown: Save) -> Bool {
 
 // Takes in other tabs' saves, and saves this one's changes.
 pub fn sync() {
-  theirs = saves.decode(backup.texts())
+  theirs = saves.decode(backup.restored_texts())
   merged = merge(@last_seen.shelf, @mine.shelf, theirs.shelf)
   @mine.shelf = merged.shelf
   if merged.moved.get(@mine.last_played.value) is some(moved_to) {
@@ -92,24 +99,53 @@ task notice_delay {
 
 pub live needs_warning = @has_unwritten_changes or @is_overdue
 
+// This is true once the backup has turned out to have more than the page opened with.
+var has_recovered = false
+
 // What a kill took comes back as if another tab had saved it, under this tab's own changes.
 task recover_from_kill {
-  at_first = copy @last_seen
+  as_opened = copy @last_seen
+  var copied = await backup.read() else await save_without_backup(as_opened)
   loop {
-    // A tab that can't read the backup saves all the same, and restoring it undoes those saves.
-    may_have_saved = copy backup.is_unreadable
-    if await backup.restore() and may_have_saved { @last_seen = copy at_first }
+    @has_recovered = backup.is_news(copied)
+    is_restored = backup.restore(copied)
     sync()
-    if backup.is_restored { return }
-    await sleep(1s)
+    if is_restored { return }
+    copied = await read_backup_again()
   }
+}
+
+// A tab that's refused the backup saves all the same. This returns the backup once it can be read.
+fn save_without_backup(as_opened: Kept) -> Snapshot {
+  sync()
+  copied = await read_backup_again()
+
+  // Restoring is about to write over those saves. So they're counted as unsaved again, by going back
+  // to what the page opened with, and the next sync lays them over what has been restored.
+  if backup.is_ahead(copied) { @last_seen = as_opened }
+  copied
+}
+
+fn read_backup_again() -> Snapshot {
+  loop {
+    await sleep(1s)
+    if await backup.read() is some(copied) { return copied }
+    sync()
+  }
+}
+
+// The name that you last climbed with, once it has come back. This waits for good if no kill took
+// anything.
+pub fn recovered_player() -> Player {
+  await until @has_recovered
+  @last_player
 }
 
 // A new tab opens the friendship that was last played, which a kill may have taken.
 task open_last_played {
   place.open_if_new(last_played_source())
-  await until not backup.is_reading
-  if backup.has_news { place.open_if_new(last_played_source()) }
+  await backup.wait_for_first_try()
+  if @has_recovered { place.open_if_new(last_played_source()) }
   place.stop_being_new()
 }
 

@@ -1,5 +1,4 @@
 // The first screen.
-import ../backup
 import ../commands
 import ../game
 import ../player { longest_name, player_from }
@@ -30,10 +29,10 @@ view WayIn() {
   var is_refused = false
 
   // After a kill, the last name may come back a moment after the page opens.
-  task offer_restored_name {
+  task offer_recovered_name {
     offered = copy @typed
-    await until backup.has_news
-    if @typed == offered { @typed = game.last_player }
+    recovered = await game.recovered_player()
+    if @typed == offered { @typed = recovered }
   }
 
   fn climb() {
