@@ -14,8 +14,8 @@ import ./views/bar { Bar }
 import ./views/bookshelf { Bookshelf }
 import ./views/chapter { Chapter }
 import ./views/contents { Contents }
+import ./views/focus { go_to_top }
 import ./views/sending { Sent, UnreadableLink }
-import ./views/turning { go_to_top }
 import ./views/welcome { Welcome }
 
 // A friendship can't be got back, so no button forgets one without asking.

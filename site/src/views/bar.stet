@@ -1,10 +1,10 @@
 // The bar at the top of every screen, which names the friendship and leads to the others.
-import widgets/dialog
 import ../commands
 import ../game
 import ../link { link_to }
+import ./focus { go_to_top }
+import ./full_shelf
 import ./sending { CopyLink }
-import ./turning { go_to_top }
 
 pub view Bar() {
   <div class="bar">
@@ -25,24 +25,11 @@ pub view Bar() {
 }
 
 fn begin_another() {
-  commands.begin_another() catch commands.ShelfIsFull(_) { return explain_full_shelf() }
+  commands.begin_another() catch commands.ShelfIsFull(_) { return full_shelf.explain() }
   go_to_top()
 }
 
 fn show_shelf(is_shown: Bool) {
   commands.show_shelf(is_shown)
   go_to_top()
-}
-
-pub action explain_full_shelf() {
-  skip if running
-
-  if await dialog.confirm(
-    "The shelf is full",
-    detail: "It holds twelve friendships. To add another, you’ll have to forget one.",
-    accept: "See the shelf",
-    decline: "Not now",
-  ) {
-    show_shelf(true)
-  }
 }

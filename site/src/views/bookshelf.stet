@@ -4,7 +4,7 @@ import ../commands
 import ../game
 import ../nights { night_of }
 import ../shelf { Name, Save, capacity, name_from }
-import ./turning { go_to_top }
+import ./focus { go_to_top }
 
 pub view Bookshelf() {
   <article>

@@ -8,7 +8,8 @@ import ../picture/keepsakes { KeepsakeIcon }
 import ../planner { memories_in }
 import ../scene { Scene }
 import ../wording { counted_by }
-import ./bar
+import ./focus { go_to_step }
+import ./full_shelf
 import ./words { Words }
 
 pub view Choices(step: Step) {
@@ -37,9 +38,8 @@ pub view Choices(step: Step) {
 }
 
 fn pick(step: Step, scene: Scene) {
-  commands.play(scene) catch commands.ShelfIsFull(_) { return bar.explain_full_shelf() }
-  Window.focus("step-{step}")
-  Window.scroll_to("step-{step}")
+  commands.play(scene) catch commands.ShelfIsFull(_) { return full_shelf.explain() }
+  go_to_step(step)
 }
 
 fn note_on(offer: Offer) -> Text? {

@@ -4,6 +4,7 @@ import ../commands
 import ../game
 import ../nights { Step }
 import ../player { addressed_to }
+import ./focus { go_to, go_to_step }
 
 // This sits on the rule above the choice's lines, so it takes no room from them.
 pub view WayBack(step: Step) {
@@ -26,8 +27,7 @@ pub view WayBack(step: Step) {
 
 fn enter(step: Step) {
   commands.go_back_to(step)
-  Window.focus("gone-back")
-  Window.scroll_to("gone-back")
+  go_to("gone-back")
 }
 
 pub view GoneBack(step: Step, title: Str) {
@@ -39,6 +39,5 @@ pub view GoneBack(step: Step, title: Str) {
 
 fn leave(step: Step) {
   commands.stop_going_back()
-  Window.focus("step-{step}")
-  Window.scroll_to("step-{step}")
+  go_to_step(step)
 }

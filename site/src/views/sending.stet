@@ -2,8 +2,8 @@
 import browser
 import router
 import ../commands
-import ./bar
-import ./turning { go_to_top }
+import ./focus { go_to_top }
+import ./full_shelf
 
 pub view CopyLink(link: Str) {
   var outcome: Text? = none
@@ -37,7 +37,7 @@ pub view Sent() {
 }
 
 fn keep() {
-  commands.keep() catch commands.ShelfIsFull(_) { return bar.explain_full_shelf() }
+  commands.keep() catch commands.ShelfIsFull(_) { return full_shelf.explain() }
   go_to_top()
 }
 

@@ -1,6 +1,7 @@
 // Going from one night to another.
 import ../commands
 import ../nights { Night, Person }
+import ./focus { go_to_top }
 
 pub view Onward(reader: Person, night: Night, children: view()) {
   <button class="onward" on.click={turn_to(reader, night)}>children()</button>
@@ -9,9 +10,4 @@ pub view Onward(reader: Person, night: Night, children: view()) {
 pub fn turn_to(reader: Person, night: Night) {
   commands.turn_to(reader, night)
   go_to_top()
-}
-
-pub fn go_to_top() {
-  Window.focus("title")
-  Window.scroll("html", 0, 0)
 }

@@ -2,7 +2,7 @@
 import ../commands
 import ../game
 import ../player { longest_name, player_from }
-import ./turning { go_to_top }
+import ./focus { go_to_top }
 
 pub view Welcome() {
   <article>
