@@ -1,6 +1,6 @@
 // Which lines hurt whom. Some hurt her only because you mentioned them, and so made her say them.
 import ./deeds { Deed }
-import ./ledger { kept_by }
+import ./ledger { promises_kept_by }
 import ./nights { Person, Step }
 import ./reading { reading }
 import ./scene { Line, Scene }
@@ -9,7 +9,7 @@ import ./scene { Line, Scene }
 pub fn thought_at(story: [Scene], reader: Person, step: Step, line: Line) -> Text? {
   if line.ache is some(ache) and ache.person == reader { return ache.thought }
   if line.speaker != reader { return none }
-  costs = kept_by(story, step, line).filter_map(it => cost_to_her(it.memory.deed))
+  costs = promises_kept_by(story, step, line).filter_map(it => cost_to_her(it.memory.deed))
   if costs.is_empty() { none } else { costs.join(" ") }
 }
 

@@ -1,4 +1,4 @@
-import ./players { played_at_random, playing }
+import ./sample_games { played_at_random, playing }
 import ./script
 
 test "no line hurts both of them" {

@@ -1,6 +1,6 @@
 import ./nights { step_count }
 import ./offers { choose, first_meeting }
-import ./players { open_scenes, played_at_random }
+import ./sample_games { open_scenes, played_at_random }
 import ./shelf { Save }
 
 test "going back gives the very offers that there were then, and knows when only one was open" {

@@ -6,7 +6,7 @@ import ./offers { choose }
 import ./place { Bookmark }
 import ./player { Player }
 import ./scene { Scene }
-import ./shelf { Name, Save }
+import ./shelf { Save, Title }
 import ./syncing
 
 pub data ShelfIsFull {}
@@ -38,10 +38,10 @@ pub fn play(scene: Scene) {
   })
 }
 
-pub fn keep() {
+pub fn shelve_link() {
   syncing.change(lasting => {
     scenes = game.friendship.told().map(told => told.name)
-    number = lasting.shelf.keep(scenes, game.player) else fail ShelfIsFull {}
+    number = lasting.shelf.find_or_add(scenes, game.player) else fail ShelfIsFull {}
     place.mark(Bookmark { ..place.bookmark, source: :shelved(number) })
   })
 }
@@ -78,8 +78,8 @@ pub fn open(number: Int) {
 }
 
 // These two return false if the friendship is no longer the one that was shown.
-pub fn rename(number: Int, shown: Save, name: Name) -> Bool {
-  syncing.change(lasting => lasting.shelf.rename(number, shown, name))
+pub fn rename(number: Int, shown: Save, title: Title) -> Bool {
+  syncing.change(lasting => lasting.shelf.rename(number, shown, title))
 }
 
 pub fn forget(number: Int, shown: Save) -> Bool { await syncing.forget(number, shown) }

@@ -1,7 +1,7 @@
 import json
 import test_tabs { css, open_blank_tab, open_tab, wait }
 import ./page_steps { begin, listed, not_saved, pick, play_to_the_end, play_until }
-import ./players { played_at_random }
+import ./sample_games { played_at_random }
 import ./shelf { Save }
 
 with test_tabs
@@ -62,17 +62,17 @@ fn names_after(steps: Int, seed: Int) -> List<Text> {
 }
 
 // A save as it was written before there were names. "Start over" used to leave one with no scenes.
-fn old_save(scenes: [Text]) -> Text { "\{\"scenes\":{json.encode(scenes)}}" }
+fn nameless_save(scenes: [Text]) -> Text { "\{\"scenes\":{json.encode(scenes)}}" }
 
 test "a choice adds to the saved game if that's the one on show, and otherwise shows that game" {
   set_time_limit(300s)
   shown = names_after(each(0, 2, 6, 33), 0)
   saved = names_after(each(0, 2, 6, 33, 35), each(0, 1))
   tab = open_blank_tab()
-  tab.store(:local, "friendship", old_save(shown))
+  tab.store(:local, "friendship", nameless_save(shown))
   tab.visit("/")
   if shown.is_empty() { tab.click("Climb the tower") }
-  tab.store(:local, "friendship", old_save(saved), is_heard: false)
+  tab.store(:local, "friendship", nameless_save(saved), is_heard: false)
   pick(tab, tab.texts(css(".choice:not([disabled]) .prompt"))[0])
 
   after = json.decode<Save>(tab.stored(:local, "friendship") else "").scenes

@@ -50,7 +50,7 @@ fn obligations_in(heard: [Spoken], debtor: Person) -> List<Obligation> {
 }
 
 // The obligations that the speaker meets by saying this line at this step.
-pub fn kept_by(story: [Scene], step: Step, line: Line) -> List<Obligation> {
+pub fn promises_kept_by(story: [Scene], step: Step, line: Line) -> List<Obligation> {
   require story.size <= step_count
   claim every it in result {
     was_incurred(story, it)

@@ -1,4 +1,4 @@
-import ./players { playing }
+import ./sample_games { playing }
 
 fn summary(story: [Scene], debtor: Person) -> List<Text> {
   obligations_of(story, debtor).map(it => "{it.said_on}>{it.memory.night} {it.memory.deed.name}")

@@ -1,6 +1,6 @@
 import ./coherence { is_coherent }
 import ./player { player_from }
-import ./players { played_at_random }
+import ./sample_games { played_at_random }
 
 fn story_of(names: [Text]) -> List<Scene> {
   names.map(name => script.scene_named(name) else panic("{name} isn't in the script"))

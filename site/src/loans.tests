@@ -1,4 +1,4 @@
-import ./players { playing }
+import ./sample_games { playing }
 
 test "a loan is open until its keepsake comes down" {
   expect loans_in([]) == []

@@ -15,7 +15,7 @@ pub fn merge(was: Shelf, mine: Shelf, theirs: Shelf) -> Merged {
 
   // Nor does this tab lose an unsaved choice, whatever the others have done.
   claim every number, save in mine.saves {
-    if is_to_be_kept(was, mine, theirs, number) {
+    if must_survive(was, mine, theirs, number) {
       has_story(result.shelf.saves, result.moved.get(number) else number, save)
     }
   }
@@ -39,7 +39,7 @@ pub fn merge(was: Shelf, mine: Shelf, theirs: Shelf) -> Merged {
     }
 
     invariant every done, its_save in mine.saves {
-      if not _rest.has(done) and is_to_be_kept(was, mine, theirs, done) {
+      if not _rest.has(done) and must_survive(was, mine, theirs, done) {
         has_story(saves, moved.get(done) else done, its_save)
       }
     }
@@ -53,8 +53,8 @@ pub fn merge(was: Shelf, mine: Shelf, theirs: Shelf) -> Merged {
 
     stays_forgotten = not theirs.saves.has(number) and was.saves.get(number)?.scenes == save.scenes
     if stays_forgotten or was.saves.get(number) == save { continue }
-    if in_its_place(was, theirs, number, save) is some(kept) {
-      saves[number] = kept
+    if in_its_place(was, theirs, number, save) is some(joined) {
+      saves[number] = joined
     } else {
       last_number += 1
       saves[last_number] = save
@@ -73,21 +73,21 @@ spec fn has_unsaved_choices(was: Shelf, mine: Shelf, number: Int) -> Bool {
   mine.saves.has(number) and mine.saves.get(number)?.scenes != was.saves.get(number)?.scenes
 }
 
-spec fn is_to_be_kept(was: Shelf, mine: Shelf, theirs: Shelf, number: Int) -> Bool {
+spec fn must_survive(was: Shelf, mine: Shelf, theirs: Shelf, number: Int) -> Bool {
   has_unsaved_choices(was, mine, number)
     or (is_unsaved(was, mine, number) and theirs.saves.has(number))
 }
 
 spec fn has_story(saves: Map<Int, Save>, number: Int, save: Save) -> Bool {
-  saves.get(number) is some(kept)
-    and kept.scenes.starts_with(save.scenes)
-    and kept.player == save.player
+  saves.get(number) is some(held)
+    and held.scenes.starts_with(save.scenes)
+    and held.player == save.player
 }
 
 // The save to keep under this number, if one can hold both tabs' work.
 fn in_its_place(was: Shelf, theirs: Shelf, number: Int, mine: Save) -> Save? {
-  claim if result is some(kept) {
-    kept.scenes.starts_with(mine.scenes) and kept.player == mine.player
+  claim if result is some(joined) {
+    joined.scenes.starts_with(mine.scenes) and joined.player == mine.player
   }
 
   before = was.saves.get(number) else {
@@ -97,8 +97,13 @@ fn in_its_place(was: Shelf, theirs: Shelf, number: Int, mine: Save) -> Save? {
 
   other = try theirs.saves.get(number)
   if other.player != mine.player { return none }
-  name = if mine.name == before.name { other.name } else { mine.name }
-  if other.scenes.starts_with(mine.scenes) { return Save { ..other, name } }
+  given_title = if mine.given_title == before.given_title {
+    other.given_title
+  } else {
+    mine.given_title
+  }
+
+  if other.scenes.starts_with(mine.scenes) { return Save { ..other, given_title } }
   is_behind = other.scenes.starts_with(before.scenes) and mine.scenes.starts_with(other.scenes)
-  if is_behind { Save { ..other, scenes: mine.scenes, name } } else { none }
+  if is_behind { Save { ..other, scenes: mine.scenes, given_title } } else { none }
 }

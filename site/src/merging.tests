@@ -1,6 +1,6 @@
 // Each letter stands for a scene.
-fn story(letters: Str, name: Text? = none) -> Save {
-  Save { scenes: List.filled_by(letters.size, at => "{Char(letters[at])}"), name }
+fn story(letters: Str, given_title: Text? = none) -> Save {
+  Save { scenes: List.filled_by(letters.size, at => "{Char(letters[at])}"), given_title }
 }
 
 fn shelf(saves: [(Int, Save)], counted: Int = 0) -> Shelf {
@@ -14,13 +14,13 @@ fn merged(mine: Save, theirs: Save) -> Merged {
 
 test "a tab that has nothing unsaved takes the shelf as it finds it" {
   was = shelf([(1, story("a")), (2, story("b"))])
-  theirs = shelf([(1, story("ac", name: "Mine")), (4, story("d"))], counted: 5)
+  theirs = shelf([(1, story("ac", given_title: "Mine")), (4, story("d"))], counted: 5)
   expect merge(was, was, theirs) == Merged { shelf: theirs, moved: Map() }
 }
 
 test "the longer story and the new name are both kept, whichever tab has them" {
-  expected = shelf([(1, story("abc", name: "New"))])
-  (played, renamed) = (story("abc"), story("ab", name: "New"))
+  expected = shelf([(1, story("abc", given_title: "New"))])
+  (played, renamed) = (story("abc"), story("ab", given_title: "New"))
   expect merged(played, renamed).shelf == expected and merged(renamed, played).shelf == expected
   expect merged(story("abcd"), story("abc")).shelf == shelf([(1, story("abcd"))])
   expect merged(story("abc"), story("abcd")).shelf == shelf([(1, story("abcd"))])
@@ -39,9 +39,9 @@ test "a story that's told to another name is another story" {
 
 test "a forgotten friendship's unsaved choices get a new number, but a new name alone doesn't" {
   (was, gone) = (shelf([(1, story("a"))]), shelf([], counted: 1))
-  played = merge(was, shelf([(1, story("ab", name: "New"))]), gone)
-  expect played.shelf == shelf([(2, story("ab", name: "New"))]) and played.moved.get(1) == 2
-  expect merge(was, shelf([(1, story("a", name: "New"))]), gone).shelf == gone
+  played = merge(was, shelf([(1, story("ab", given_title: "New"))]), gone)
+  expect played.shelf == shelf([(2, story("ab", given_title: "New"))]) and played.moved.get(1) == 2
+  expect merge(was, shelf([(1, story("a", given_title: "New"))]), gone).shelf == gone
 }
 
 test "a new friendship keeps its number unless another tab has used that" {

@@ -1,5 +1,5 @@
 import ./model
-import ./players { open_scenes, played_at_random, playing }
+import ./sample_games { open_scenes, played_at_random, playing }
 
 fn open_after(names: [Str]) -> List<Text> { open_scenes(playing(names)).map(scene => scene.name) }
 

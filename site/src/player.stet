@@ -1,9 +1,9 @@
 // What you call yourself. No rule of the story is told, so it can only change words.
 import unicode
 
-pub const longest_name = 20
+pub const max_player_length = 20
 
-pub type Player = Text where 1 <= it.char_count() <= longest_name and unicode.trim(it) == it
+pub type Player = Text where 1 <= it.char_count() <= max_player_length and unicode.trim(it) == it
 
 pub const noon: Player = "Noon"
 
@@ -25,6 +25,6 @@ pub fn reads_the_same_backward(player: Player) -> Bool {
 }
 
 // The script has this wherever your name goes.
-pub const name_mark = "<name>"
+pub const player_mark = "<name>"
 
-pub fn addressed_to(player: Player, words: Str) -> Text { words.replace(name_mark, player) }
+pub fn addressed_to(player: Player, words: Str) -> Text { words.replace(player_mark, player) }

@@ -4,12 +4,12 @@
 import test_tabs { BrowserTab, css, open_tab }
 import ./aches { thought_at }
 import ./friendship { Friendship }
-import ./ledger { entries_on, kept_by }
+import ./ledger { entries_on, promises_kept_by }
 import ./loans { aloft_after }
 import ./nights { Night, Person, Step }
 import ./offers { Offer, choose, first_meeting, offers_for }
 import ./page_steps { climb_as, pick }
-import ./players { played_at_random }
+import ./sample_games { played_at_random }
 import ./scene { Line, Scene }
 import ./script
 import ./script/narration
@@ -148,7 +148,7 @@ fn parts_of(name: Str, told: [Scene], reader: Person, step: Step, line: Line) ->
   }
 
   if line.speaker != reader { return parts }
-  parts + kept_by(told, step, line)
+  parts + promises_kept_by(told, step, line)
     .map(it => "Kept, from {ordinal(reader, it.said_on)} night: {named(name, it.memory.deed.task)}")
 }
 

@@ -1,4 +1,4 @@
-import ./players { played_at_random }
+import ./sample_games { played_at_random }
 
 test "each reading opens and closes on the same question, from opposite mouths" {
   story = played_at_random(each(0..3)).plan

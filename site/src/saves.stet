@@ -14,7 +14,7 @@ const player_key = "{last_prefix}climbed as"
 const edition_key = "edition"
 
 // All that lasts from one visit to the next. The warning stays until the browser has it all.
-pub data Kept { shelf: Shelf, last_played: Latest<Int>, last_player: Latest<Player> }
+pub data Lasting { shelf: Shelf, last_played: Latest<Int>, last_player: Latest<Player> }
 
 // The first has the key of the one save that there was before the shelf, so that needs no moving.
 pub fn key_of(number: Int) -> Text {
@@ -35,15 +35,19 @@ pub fn read_texts() -> Map<Text, Text> {
   texts
 }
 
-pub fn decode(texts: Map<Text, Text>) -> Kept {
-  Kept {
+pub fn decode(texts: Map<Text, Text>) -> Lasting {
+  Lasting {
     shelf: decode_shelf(texts),
     last_played: decode_latest(texts, played_key, 1),
     last_player: decode_latest(texts, player_key, noon),
   }
 }
 
-fn decode_latest<T: Json + Copy + Owned>(texts: Map<Text, Text>, key: Str, default: T) -> Latest<T> {
+fn decode_latest<T: Json + Copy + Owned>(
+  texts: Map<Text, Text>,
+  key: Str,
+  default: T,
+) -> Latest<T> {
   text = texts.get(key) else return Latest { value: default }
   json.try_decode<Latest<T>>(text) else Latest { value: json.try_decode<T>(text) else default }
 }
@@ -63,22 +67,18 @@ fn decode_shelf(texts: Map<Text, Text>) -> Shelf {
 }
 
 // Saves what it can of whatever differs, and returns what the browser then holds.
-pub fn write_changes(held: Kept, wanted: Kept) -> Kept {
+pub fn write_changes(held: Lasting, wanted: Lasting) -> Lasting {
   // Saving never removes anything, so a tab that's behind can't lose what it hasn't heard of.
   claim before Storage.set(_, _, text) { text is not none }
 
-  Kept {
+  Lasting {
     shelf: write_shelf(held.shelf, wanted.shelf),
     last_played: write_latest(played_key, held.last_played, wanted.last_played),
     last_player: write_latest(player_key, held.last_player, wanted.last_player),
   }
 }
 
-fn write_latest<T: Json + Copy + Equal>(
-  key: Str,
-  held: Latest<T>,
-  wanted: Latest<T>,
-) -> Latest<T> {
+fn write_latest<T: Json + Copy + Equal>(key: Str, held: Latest<T>, wanted: Latest<T>) -> Latest<T> {
   if wanted != held and write(key, json.encode(wanted)) { wanted } else { held }
 }
 

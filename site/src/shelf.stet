@@ -8,31 +8,35 @@ import ./player { Player, noon }
 
 pub const capacity = 12
 
-// One that has never been renamed is called by its number.
+// A friendship's name is its `title`, and yours is `player`. One that has never been renamed has no
+// `given_title`, and is called by its number.
 pub data Save {
   scenes: List<Text> = [],
-  name: Text? = none,
+  given_title: Text? = none,
   branched_on: Night? = none,
   player: Player = noon,
 }
 
-pub Save is Json { is_saved = true }
+pub Save is Json {
+  is_saved = true
+  given_title as "name"
+}
 
 // This is none if the save is unreadable.
 pub fn Save.friendship(self) -> Friendship? {
   if @scenes.is_empty() { none } else { resume(@scenes) }
 }
 
-// Choices, answers and promises all come from the friendship, so a name can't change them.
+// Choices, answers and promises all come from the friendship, so your name can't change them.
 pub proof fn a_name_changes_no_story(save: Save, player: Player) {
   claim Save { ..save, player }.friendship() == save.friendship()
 }
 
-pub fn Save.title(self, number: Int) -> Text { @name else "Friendship {number}" }
+pub fn Save.title(self, number: Int) -> Text { @given_title else "Friendship {number}" }
 
-pub type Name = Text where 1 <= unicode.grapheme_count(it) <= 40
+pub type Title = Text where 1 <= unicode.grapheme_count(it) <= 40
 
-pub fn name_from(typed: Str) -> Name? { Name.of(unicode.trim(typed)) }
+pub fn title_from(typed: Str) -> Title? { Title.of(unicode.trim(typed)) }
 
 pub type Shelf { pub readonly saves: Map<Int, Save>, pub readonly last_number: Int }
   // A number that has ever been in use is never handed out again.
@@ -72,7 +76,7 @@ pub fn Shelf.add(edit self, take save: Save) -> Int? {
 
 // Returns the number of the friendship that has this very story and player, adding one if there's
 // none.
-pub fn Shelf.keep(edit self, scenes: [Text], player: Player) -> Int? {
+pub fn Shelf.find_or_add(edit self, scenes: [Text], player: Player) -> Int? {
   spec is_there = any _, save in old @saves { save.scenes == scenes and save.player == player }
   claim (result is none) == (not is_there and old @saves.size >= 12)
   claim if is_there or result is none { identical(self, old self) }
@@ -103,16 +107,18 @@ pub fn Shelf.play_on(edit self, number: Int, shown: Save, scenes: [Text]) -> Boo
   true
 }
 
-pub fn Shelf.rename(edit self, number: Int, shown: Save, name: Name) -> Bool {
+pub fn Shelf.rename(edit self, number: Int, shown: Save, title: Title) -> Bool {
   spec was = old @saves.get(number)
   claim differs_only_at(old self, self, number)
   claim result == (was is some(save) and save.scenes.starts_with(shown.scenes))
   claim if not result { identical(self, old self) }
-  claim if result and was is some(save) { @saves.get(number) == Save { ..save, name } }
+  claim if result and was is some(save) {
+    @saves.get(number) == Save { ..save, given_title: title }
+  }
 
   edit save = @saves.get(number) else return false
   if not save.scenes.starts_with(shown.scenes) { return false }
-  save.name = name
+  save.given_title = title
   true
 }
 

@@ -28,21 +28,27 @@ test "a story is only ever added to, and only as it was shown" {
   expect not shelf.forget(1, saved(["a", "1"]))
 }
 
-test "a new name and a new choice don't undo each other" {
+test "a new title and a new choice don't undo each other" {
   var shelf = shelf_of(1)
   shown = saved(["a", "1"])
   expect shelf.rename(1, shown, "First") and shelf.play_on(1, shown, ["a", "1", "c"])
-  expect shelf.saves.get(1)?.name == "First" and shelf.rename(1, shown, "Second")
-  expect shelf.saves.get(1) == Save { scenes: ["a", "1", "c"], name: "Second" }
+  expect shelf.saves.get(1)?.given_title == "First" and shelf.rename(1, shown, "Second")
+  expect shelf.saves.get(1) == Save { scenes: ["a", "1", "c"], given_title: "Second" }
 }
 
-test "a name has 1 to 40 characters after trimming" {
-  expect name_from("  The red scarf  ") == "The red scarf"
-  expect name_from(each("", "   ", "\u{a0}\u{3000}\t")) is none
+test "a title is saved under the key that it always has been" {
+  text = `{"scenes":["a"],"name":"Hers","player":"Sam"}`
+  save = Save { scenes: ["a"], given_title: "Hers", player: "Sam" }
+  expect json.decode<Save>(text) == save and json.encode(save) == text
+}
+
+test "a title has 1 to 40 characters after trimming" {
+  expect title_from("  The red scarf  ") == "The red scarf"
+  expect title_from(each("", "   ", "\u{a0}\u{3000}\t")) is none
   letter = each("x", "é", "e\u{301}", "🧣")
-  expect name_from(letter) == letter
-  expect name_from(" {letter.repeat(40)} ") == letter.repeat(40)
-  expect name_from(letter.repeat(41)) is none
+  expect title_from(letter) == letter
+  expect title_from(" {letter.repeat(40)} ") == letter.repeat(40)
+  expect title_from(letter.repeat(41)) is none
 }
 
 test "a save keeps any player's name, and one from before there were names is Noon's" (

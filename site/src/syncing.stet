@@ -11,7 +11,7 @@ import ./backup { Snapshot }
 import ./merging { merge }
 import ./place { Source }
 import ./player { Player }
-import ./saves { Kept }
+import ./saves { Lasting }
 import ./shelf { Save }
 
 // What the browser held when this tab last looked, and the same with this tab's unsaved changes.
@@ -23,7 +23,7 @@ pub live last_player: Player = @mine.last_player.value
 
 // This is the only way for a command to change what lasts. It catches up first, since the tab may
 // not have heard of the others, so `make_change` may find that what's on show has changed.
-pub fn change<R: Owned, E>(make_change: fn(edit Kept) -> R fails E) -> R fails E {
+pub fn change<R: Owned, E>(make_change: fn(edit Lasting) -> R fails E) -> R fails E {
   sync()
 
   // It's given a copy so that it can still read what's on show, which comes from `mine`.
@@ -60,7 +60,12 @@ pub fn sync() {
 
   @mine.last_played.catch_up(@last_seen.last_played, theirs.last_played)
   @mine.last_player.catch_up(@last_seen.last_player, theirs.last_player)
-  @last_seen = if backup.may_write_over_saves() { theirs } else { saves.write_changes(theirs, @mine) }
+  @last_seen = if backup.may_write_over_saves() {
+    theirs
+  } else {
+    saves.write_changes(theirs, @mine)
+  }
+
   if @last_seen != theirs { backup.note_change() }
   place.follow_friendship(merged.moved)
 }
@@ -116,12 +121,12 @@ task recover_from_kill {
 }
 
 // A tab that's refused the backup saves all the same. This returns the backup once it can be read.
-fn save_without_backup(as_opened: Kept) -> Snapshot {
+fn save_without_backup(as_opened: Lasting) -> Snapshot {
   sync()
   copied = await read_backup_again()
 
-  // Restoring is about to write over those saves. So they're counted as unsaved again, by going back
-  // to what the page opened with, and the next sync lays them over what has been restored.
+  // Restoring is about to write over those saves. So they're counted as unsaved again, by going
+  // back to what the page opened with, and the next sync lays them over what has been restored.
   if backup.is_ahead(copied) { @last_seen = as_opened }
   copied
 }

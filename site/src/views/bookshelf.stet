@@ -3,7 +3,7 @@ import widgets/dialog
 import ../commands
 import ../game
 import ../nights { night_of }
-import ../shelf { Name, Save, capacity, name_from }
+import ../shelf { Save, Title, capacity, title_from }
 import ./focus { go_to_top }
 
 pub view Bookshelf() {
@@ -95,17 +95,17 @@ view Row(number: Int, save: Save) {
   </li>
 }
 
-view Renaming(title: Str, on.rename: Name, on.close) {
+view Renaming(title: Str, on.rename: Title, on.close) {
   var typed: Text = title
   var is_refused = false
 
   fn submit() {
-    name = name_from(@typed) else {
+    given = title_from(@typed) else {
       @is_refused = true
       return
     }
 
-    on.rename(name)
+    on.rename(given)
     on.close()
   }
 

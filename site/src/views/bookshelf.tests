@@ -36,9 +36,9 @@ test "forgetting asks first, and takes only that friendship" {
 }
 
 // The page wrote this before there was a shelf, at the long game's fourth gift.
-const old_save = `{"scenes":["1 arrival","1 ask again 1","scarf up","1 confess heights","1 parting","2 arrival","2 ask quarrel 1","2 give joke","2 confess smile","2 parting","3 arrival","3 ask use 1","3 give silence","3 confess blame","3 parting","4 arrival","4 ask begin 1"]}`
+const save_from_before_the_shelf = `{"scenes":["1 arrival","1 ask again 1","scarf up","1 confess heights","1 parting","2 arrival","2 ask quarrel 1","2 give joke","2 confess smile","2 parting","3 arrival","3 ask use 1","3 give silence","3 confess blame","3 parting","4 arrival","4 ask begin 1"]}`
 
-fn with_old_save(text: Str) -> BrowserTab {
+fn with_save(text: Str) -> BrowserTab {
   tab = open_blank_tab()
   tab.store(:local, "friendship", text)
   tab.visit("/")
@@ -46,7 +46,7 @@ fn with_old_save(text: Str) -> BrowserTab {
 }
 
 test "a save from before the shelf is Friendship 1, line for line" {
-  (tab, played) = (with_old_save(old_save), with_shelf([10], browser: "another"))
+  (tab, played) = (with_save(save_from_before_the_shelf), with_shelf([10], browser: "another"))
   expect tab.texts(css(".choice:not([disabled]) .prompt")) == ["Give her this dance"]
   expect listed(tab) == ["Friendship 1: Night 4"]
   for night in ["4: your fourth", "3: your third", "2: your second", "1: your first"] {
@@ -56,7 +56,7 @@ test "a save from before the shelf is Friendship 1, line for line" {
 }
 
 test "once that save has been forgotten, neither it nor its number comes back" {
-  tab = with_old_save(old_save)
+  tab = with_save(save_from_before_the_shelf)
   forget(tab, "Friendship 1")
   tab.reload()
   expect listed(tab) == []
@@ -66,14 +66,14 @@ test "once that save has been forgotten, neither it nor its number comes back" {
 }
 
 test "what the old page left after starting over isn't a friendship" {
-  tab = with_old_save(`{"scenes":[]}`)
+  tab = with_save(`{"scenes":[]}`)
   expect listed(tab) == []
   play(tab, long_game[..1])
   expect listed(tab) == ["Friendship 1: Night 1"]
 }
 
 test "a name is trimmed and kept, and one that's blank or too long is refused" {
-  tab = with_old_save(old_save)
+  tab = with_save(save_from_before_the_shelf)
   tab.click("Shelf")
   rename(tab, "Friendship 1", "  The red scarf  ")
   expect tab.is_focused("Rename The red scarf")

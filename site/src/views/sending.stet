@@ -32,12 +32,12 @@ pub view CopyLink(link: Str) {
 pub view Sent() {
   <div class="notice sent">
     <p>"This friendship was sent to you. Keep it, and you can go back to its choices."</p>
-    <button class="small" on.click={keep()}>"Keep it"</button>
+    <button class="small" on.click={shelve_link()}>"Keep it"</button>
   </div>
 }
 
-fn keep() {
-  commands.keep() catch commands.ShelfIsFull(_) { return full_shelf.explain() }
+fn shelve_link() {
+  commands.shelve_link() catch commands.ShelfIsFull(_) { return full_shelf.explain() }
   go_to_top()
 }
 

@@ -1,7 +1,7 @@
 // One scene's lines, with what each costs and whom it binds.
 import ../aches { thought_at }
 import ../game
-import ../ledger { kept_by }
+import ../ledger { promises_kept_by }
 import ../nights { Person, Step }
 import ../picture/keepsakes { KeepsakeIcon }
 import ../reading { Passage }
@@ -25,7 +25,8 @@ pub view Exchange(passage: Passage) {
 }
 
 view SpokenLine(step: Step, line: Line, position: Int) {
-  live kept = kept_by(game.friendship.told(), step, line).filter(it => it.debtor == game.reader)
+  live kept =
+    promises_kept_by(game.friendship.told(), step, line).filter(it => it.debtor == game.reader)
   live thought = thought_at(game.friendship.told(), game.reader, step, line)
 
   <div

@@ -1,7 +1,7 @@
 // The first screen.
 import ../commands
 import ../game
-import ../player { longest_name, player_from }
+import ../player { max_player_length, player_from }
 import ./focus { go_to_top }
 
 pub view Welcome() {
@@ -60,7 +60,7 @@ view WayIn() {
     </label>
     if @is_refused {
       <p class="problem" id="too-long" role="alert">
-        "That’s too long. A name can have up to {longest_name} characters."
+        "That’s too long. A name can have up to {max_player_length} characters."
       </p>
     }
     <button class="onward">"Climb the tower"</button>

@@ -1,4 +1,4 @@
-// Players for the other tests to use.
+// Games played by the rules alone, with no page, for the other tests to use.
 import random
 import ./friendship { Friendship }
 import ./offers { choose, first_meeting, offers_for }
