@@ -1,11 +1,12 @@
-import test_tabs { css, open_blank_tab, wait }
+import test_tabs { css, open_blank_tab, open_tab, wait }
 import ./link { long_link }
-import ./page_steps { begin, pick, play_to_the_end, play_until, read_through, with_shelf }
+import ./page_steps { cup_game, pick, play, read_through, turn_to_choice, with_shelf }
 
 with test_tabs
 
 test "a night is a question, a gift and a confession" {
-  tab = begin()
+  tab = open_tab("/")
+  tab.click("Climb the tower")
   expect tab.is_visible("What do you ask?") and tab.count(css(".debts li, .arc")) == 0
   pick(tab, "Will I see you again?")
   expect tab.texts(css("#step-1 .speaker")) == ["You", "Eve", "You", "Eve"]
@@ -20,7 +21,8 @@ test "a night is a question, a gift and a confession" {
 }
 
 test "the picture shows their ages, and what has gone up to the moon" {
-  tab = begin()
+  tab = open_tab("/")
+  tab.click("Climb the tower")
   pick(tab, "Will I see you again?")
   expect tab.count(css(".moon .keepsake")) == 0
   pick(tab, "Lend her your broken cup")
@@ -35,7 +37,7 @@ test "the picture shows their ages, and what has gone up to the moon" {
 }
 
 test "in her order the cup goes up whole, on the one night that her lamp is out" {
-  tab = play_to_the_end()
+  tab = with_shelf([21], game: cup_game)
   tab.click("Read it in her order")
   tab.click("3: her third night")
   expect tab.count(css(`.moon:not(.lit) [data-keepsake="cup down"]`)) == 1
@@ -44,7 +46,8 @@ test "in her order the cup goes up whole, on the one night that her lamp is out"
 }
 
 test "the accounts list each promise, and the chart draws it" {
-  tab = play_until(5)
+  tab = with_shelf([12], game: cup_game)
+  turn_to_choice(tab)
   expect tab.texts(css(".debts.by-you li")) == [
     "Lie to her tonight",
     "Take back your scarf, as wool your sixth",
@@ -68,8 +71,8 @@ test "the accounts list each promise, and the chart draws it" {
 }
 
 test "choices that would break a promise or strand a keepsake are barred, with the reason" {
-  tab = play_until(5)
-  pick(tab, "Would you rather we had never met?")
+  tab = with_shelf([12], game: cup_game)
+  play(tab, ["Would you rather we had never met?"])
   expect tab.texts(css(".choice:not([disabled]) .prompt")) == ["Take back your cup, unbroken"]
   expect tab.texts(css(".choice[disabled] small"))
     == ["Not yet. She remembers this on your sixth night."]
@@ -103,7 +106,7 @@ test "a question that would contradict her is barred, and says so" {
 
 test "her reading shows exactly your lines, from the last to the first" {
   selector = each(".words", ".speaker")
-  tab = play_to_the_end()
+  tab = with_shelf([21], game: cup_game)
   expect tab.is_focused(css("#step-33"))
   tab.click("Read it in her order")
   hers = read_through(tab, selector)
@@ -115,7 +118,7 @@ test "her reading shows exactly your lines, from the last to the first" {
 }
 
 test "the ending counts the lines that were marked as hurting each of them" {
-  tab = play_to_the_end()
+  tab = with_shelf([21], game: cup_game)
   tab.click("1: your first night")
   yours = read_through(tab, ".hurts .thought").size
   tab.click("Read it in her order")
@@ -125,7 +128,7 @@ test "the ending counts the lines that were marked as hurting each of them" {
 }
 
 test "the tabs show one night both ways, with different lines hurting" {
-  tab = play_to_the_end()
+  tab = with_shelf([21], game: cup_game)
   tab.click("2: your second night")
   expect tab.count(css(".hurts")) == 0
   expect tab.has_text(css(".direction"), "You unwind your red scarf")
@@ -158,8 +161,8 @@ test "the tabs show one night both ways, with different lines hurting" {
 }
 
 test "earlier nights can be reread but not replayed, and nothing ahead can be read" {
-  tab = play_until(3)
-  pick(tab, "Am I ever happy again?")
+  tab = with_shelf([6], game: cup_game)
+  play(tab, ["Am I ever happy again?"])
   expect tab.is_disabled("4: your fourth night") and not tab.is_visible("Her order")
   tab.click("1: your first night")
   expect tab.count(css(".choice")) == 0
@@ -169,7 +172,8 @@ test "earlier nights can be reread but not replayed, and nothing ahead can be re
 
 test "a double click makes one choice, and doesn't turn the page" {
   set_time_limit(120s)
-  tab = begin()
+  tab = open_tab("/")
+  tab.click("Climb the tower")
   tab.resize(1360, 820)
   expect not tab.overflows_horizontally(css("html"))
   for heading in ["What do you ask?", "What do you give?", "What do you confess?"] {
@@ -183,7 +187,7 @@ test "a double click makes one choice, and doesn't turn the page" {
 
 test "both readings fit a small phone" {
   set_time_limit(120s)
-  tab = play_to_the_end()
+  tab = with_shelf([21], game: cup_game)
   tab.resize(320, 640)
   expect not tab.overflows_horizontally(css("html"))
   tab.click("Read it in her order")
@@ -212,7 +216,9 @@ test "the shelf, going back and a link fit a small phone, even with the widest n
 
 test "random clicks and reloads never break the page" {
   set_time_limit(120s)
-  play_until(each(1, 4, 7)).run_random_steps(60)
+  tab = with_shelf([each(0, 9, 18)], game: cup_game)
+  turn_to_choice(tab)
+  tab.run_random_steps(60)
 }
 
 test "nor do they on the shelf, or in a link" {

@@ -1,21 +1,21 @@
 import json
 import test_tabs { css, open_blank_tab, open_tab, wait }
-import ./page_steps { begin, listed, not_saved, pick, play_to_the_end, play_until }
+import ./page_steps { cup_game, listed, not_saved, pick, play, turn_to_choice, with_shelf }
 import ./sample_games { played_at_random }
 import ./shelf { Save }
 
 with test_tabs
 
 test "a reload keeps a night that's half played" {
-  tab = play_until(3)
-  pick(tab, "Am I ever happy again?")
+  tab = with_shelf([6], game: cup_game)
+  play(tab, ["Am I ever happy again?"])
   before = tab.texts(css(".words, .choice, .debts li"))
   tab.reload()
   expect tab.texts(css(".words, .choice, .debts li")) == before
 }
 
 test "a reload keeps your place in her reading" {
-  tab = play_to_the_end()
+  tab = with_shelf([21], game: cup_game)
   tab.click("Read it in her order")
   tab.click("3: her third night")
   tab.reload()
@@ -23,7 +23,7 @@ test "a reload keeps your place in her reading" {
 }
 
 test "beginning another forgets nothing, and adds nothing until its first choice" {
-  tab = play_to_the_end()
+  tab = with_shelf([21], game: cup_game)
   tab.click("Her order")
   tab.click("Begin another")
   expect tab.is_visible("Climb the tower")
@@ -36,7 +36,8 @@ test "beginning another forgets nothing, and adds nothing until its first choice
 }
 
 test "two tabs take turns at one friendship" {
-  first = play_until(2)
+  first = with_shelf([3], game: cup_game)
+  turn_to_choice(first)
   second = open_tab("/")
   pick(second, "Do we ever quarrel?")
   pick(first, "Tell her a joke, backward")
@@ -45,7 +46,7 @@ test "two tabs take turns at one friendship" {
 }
 
 test "a tab that slept through the rest of the game doesn't save over it" {
-  finished = play_to_the_end().stored(:local, "friendship")
+  finished = with_shelf([21], game: cup_game).stored(:local, "friendship")
   tab = open_tab("/", browser: "another")
   tab.click("Climb the tower")
   pick(tab, "Are we friends, where you come from?")
@@ -86,7 +87,7 @@ test "a choice adds to the saved game if that's the one on show, and otherwise s
 }
 
 test "a tab that's in her order stays there when another begins another" {
-  first = play_to_the_end()
+  first = with_shelf([21], game: cup_game)
   first.click("Her order")
   screen = first.screen()
   second = open_tab("/")
@@ -98,7 +99,8 @@ test "a tab that's in her order stays there when another begins another" {
 }
 
 test "a save that's damaged, or that breaks the rules, doesn't stop a new game" {
-  tab = play_until(2)
+  tab = with_shelf([3], game: cup_game)
+  turn_to_choice(tab)
   tab.store(:local, "friendship", each("][", `{"scenes":["1 arrival","1 ask again 1","cup down"]}`))
   tab.reload()
   tab.click("Begin another")
@@ -107,7 +109,8 @@ test "a save that's damaged, or that breaks the rules, doesn't stop a new game" 
 }
 
 test "a save with a scene that has since been renamed isn't thrown away in silence" {
-  tab = play_until(3)
+  tab = with_shelf([6], game: cup_game)
+  turn_to_choice(tab)
   saved = (tab.stored(:local, "friendship") else "").replace("2 confess smile", "2 confess grin")
   tab.store(:local, "friendship", saved)
   tab.reload()
@@ -136,7 +139,8 @@ test "any save is either carried on, or listed as unreadable and left as it is" 
   set_time_limit(300s)
   (names, damage) = (names_after(16, 0), each(Damage.all))
   saved = damaged(names, damage, each(0, 7, 14))
-  tab = play_until(2)
+  tab = with_shelf([3], game: cup_game)
+  turn_to_choice(tab)
   tab.store(:local, "friendship", saved)
   if each(false, true) { tab.reload() }
   expect tab.is_visible("Unreadable") == (damage != :unharmed)
@@ -172,7 +176,8 @@ test "the game goes on when nothing can be saved" {
 }
 
 test "if saving stops working part-way, the game goes on, and is all saved once it works again" {
-  tab = play_until(2)
+  tab = with_shelf([3], game: cup_game)
+  turn_to_choice(tab)
   tab.set_storage_full(true)
   for prompt in ["Do we ever quarrel?", "Tell her a joke, backward"] { pick(tab, prompt) }
   expect tab.is_visible(not_saved)

@@ -1,46 +1,8 @@
 // Steps for the page tests to use.
 import test_tabs { BrowserTab, css, open_tab }
 
-// One whole game: what's asked, given and confessed on each night.
-const prompts: List<List<Text>> = [
-  [
-    "Are we friends, where you come from?",
-    "Lend her your broken cup",
-    "I’m frightened of heights.",
-  ],
-  [
-    "What could I possibly give someone like you?",
-    "Lend her your red scarf",
-    "The night we met, you smiled. It’s the only reason I came back.",
-  ],
-  [
-    "Am I going to lose you too?",
-    "Share a silence with her",
-    "You said I had so much time. You could have warned me.",
-  ],
-  [
-    "Is this the best it gets?",
-    "Give her this dance",
-    "You sat with me in the snow. I’ve loved you ever since.",
-  ],
-  [
-    "Would you rather we had never met?",
-    "Take back your cup, unbroken",
-    "You called your last night lovely. It didn’t hurt you at all.",
-  ],
-  [
-    "Do I manage it well, at the end?",
-    "Take back your scarf, as wool",
-    "You called me a goose once. Some days it’s all I can remember.",
-  ],
-  [
-    "Do you remember me at all?",
-    "Leave her the view",
-    "You sat with me on the worst night of my life. I owe you for that.",
-  ],
-]
-
-// The game that the shelf's ticket calls the long one, a choice at a time.
+// A game is its 21 choices in order, three to a night. Most tests play this one, which is also the
+// story in link.tests's links.
 pub const long_game: List<Text> = [
   "Will I see you again?",
   "Lend her your red scarf",
@@ -65,20 +27,53 @@ pub const long_game: List<Text> = [
   "Last time, you said you hardly knew me. I’d give anything for hardly.",
 ]
 
+// In this game the cup and the scarf are both on the moon at once, so more choices are barred.
+pub const cup_game: List<Text> = [
+  "Are we friends, where you come from?",
+  "Lend her your broken cup",
+  "I’m frightened of heights.",
+  "What could I possibly give someone like you?",
+  "Lend her your red scarf",
+  "The night we met, you smiled. It’s the only reason I came back.",
+  "Am I going to lose you too?",
+  "Share a silence with her",
+  "You said I had so much time. You could have warned me.",
+  "Is this the best it gets?",
+  "Give her this dance",
+  "You sat with me in the snow. I’ve loved you ever since.",
+  "Would you rather we had never met?",
+  "Take back your cup, unbroken",
+  "You called your last night lovely. It didn’t hurt you at all.",
+  "Do I manage it well, at the end?",
+  "Take back your scarf, as wool",
+  "You called me a goose once. Some days it’s all I can remember.",
+  "Do you remember me at all?",
+  "Leave her the view",
+  "You sat with me on the worst night of my life. I owe you for that.",
+]
+
+pub fn pick(tab: BrowserTab, prompt: Str) { tab.click(css(".prompt", text: prompt)) }
+
+// Climbs the tower or waits ten years, unless a choice is on show already.
+pub fn turn_to_choice(tab: BrowserTab) {
+  if tab.count(css(".choice")) == 0 { tab.click(css(".onward")) }
+}
+
 // Makes these choices, turning the page wherever that's needed to reach the next.
 pub fn play(tab: BrowserTab, choices: [Text]) {
   for prompt in choices {
-    if tab.count(css(".choice")) == 0 { tab.click(css(".onward")) }
+    turn_to_choice(tab)
     pick(tab, prompt)
   }
 }
 
-// A browser whose shelf has friendships that are this many choices into the long game.
-pub fn with_shelf(lengths: [Int], browser: Str = "tab") -> BrowserTab {
+// A browser whose shelf has friendships that are this many choices into a game. The tab is left
+// just after the last of those choices.
+pub fn with_shelf(lengths: [Int], game: [Text] = long_game, browser: Str = "tab") -> BrowserTab {
   tab = open_tab("/", browser: browser)
   for at, length in lengths {
     if at > 0 { tab.click("Begin another") }
-    play(tab, long_game[..length])
+    play(tab, game[..length])
   }
 
   tab
@@ -107,12 +102,6 @@ pub fn rename(tab: BrowserTab, name: Str, typed: Str) {
   tab.press("enter")
 }
 
-pub fn begin() -> BrowserTab {
-  tab = open_tab("/")
-  tab.click("Climb the tower")
-  tab
-}
-
 pub const name_field = "What do you call yourself?"
 
 pub fn climb_as(tab: BrowserTab, name: Str) {
@@ -122,25 +111,6 @@ pub fn climb_as(tab: BrowserTab, name: Str) {
 
 pub fn calls_you(tab: BrowserTab, name: Str) -> Bool {
   tab.texts(css(".line.by-her .words"))[0] == "I’m here, {name}. I’m right here."
-}
-
-pub fn pick(tab: BrowserTab, prompt: Str) { tab.click(css(".prompt", text: prompt)) }
-
-// Plays that game as far as the first choice of this night.
-pub fn play_until(night: Int) -> BrowserTab {
-  tab = begin()
-  for played in prompts[..night - 1] {
-    for prompt in played { pick(tab, prompt) }
-    tab.click("Wait ten years")
-  }
-
-  tab
-}
-
-pub fn play_to_the_end() -> BrowserTab {
-  tab = play_until(7)
-  for prompt in prompts[6] { pick(tab, prompt) }
-  tab
 }
 
 pub const not_saved =

@@ -1,6 +1,7 @@
 import test_tabs { BrowserTab, css, open_tab, role }
 import ../page_steps {
-  behind_its_back, forget, go_back, listed, long_game, open, pick, play, read_through, with_shelf,
+  behind_its_back, forget, go_back, listed, long_game, open, pick, play, read_through,
+  turn_to_choice, with_shelf,
 }
 
 with test_tabs
@@ -79,7 +80,7 @@ test "going back shows just what was there before each choice, even after a relo
   tab = open_tab("/")
   var seen = List<List<Text>>()
   for prompt in long_game {
-    if tab.count(css(".choice")) == 0 { tab.click(css(".onward")) }
+    turn_to_choice(tab)
     seen.push(tab.texts(parts))
     pick(tab, prompt)
   }
