@@ -4,15 +4,8 @@
 The stub was in no style. Chromium drew it at the edge of a label that lay between two pixels, so
 this has to look at the pixels.
 """
-import json
-
 from support.chromium import open_site
-
-STORY = [
-    "1 arrival", "1 ask again 1", "scarf up", "1 confess heights", "1 parting",
-    "2 arrival", "2 ask quarrel 1", "2 give joke", "2 confess smile", "2 parting",
-    "3 arrival", "3 ask use 1", "3 give silence", "3 confess blame",
-]
+from support.steps import STORY, store_save
 
 # How far, out of 255, the pixels differ from just under a label's text to just under its box.
 CONTRAST_UNDER = """async (png, label) => {
@@ -26,7 +19,7 @@ CONTRAST_UNDER = """async (png, label) => {
 }"""
 
 with open_site() as page:
-    page.run(f"localStorage.friendship = {json.dumps(json.dumps({'scenes': STORY}))}")
+    store_save(page, {"scenes": STORY[:14]})  # This is as far as the third night's confession.
     page.run("""sessionStorage.bookmark = '{"night":3}'""")
     page.reload()
     page.wait_until("!!document.querySelector('.way-back small')")

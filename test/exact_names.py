@@ -1,7 +1,7 @@
 #!/usr/bin/env -S python3 -B
 """A name is drawn as it was typed: with all of its spaces, and in its own direction."""
 from support.chromium import open_site
-from support.steps import type_and_enter
+from support.steps import press, type_and_enter
 
 LINE = "document.querySelector('.by-her .words')"
 
@@ -30,4 +30,4 @@ with open_site() as page:
         assert page.run(f"{LINE}.innerText") == f"I’m here, {name}. I’m right here.", name
         first, last = page.run(ENDS)
         assert (last < first) == is_right_to_left, name
-        page.run("[...document.querySelectorAll('button')].find(it => it.textContent == 'Begin another').click()")
+        press(page, "Begin another")

@@ -3,7 +3,7 @@
 import json
 
 from support.chromium import open_site
-from support.steps import FILL_STORAGE, STORY, WARNING, press
+from support.steps import FILL_STORAGE, STORY, WARNING, press, store_save
 
 PLAYER = "🧣" * 20
 
@@ -14,9 +14,8 @@ def name_of(number):
 
 with open_site() as page:
     for number in range(1, 13):
-        key = "friendship" if number == 1 else f"friendship/{number}"
         save = {"scenes": STORY[:2] if number == 1 else STORY, "name": name_of(number), "player": PLAYER}
-        page.run(f"localStorage[{json.dumps(key)}] = {json.dumps(json.dumps(save))}")
+        store_save(page, save, number)
 
     page.reload()
     page.wait_until("!!document.querySelector('.tried')")

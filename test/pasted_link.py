@@ -6,13 +6,13 @@ Pasting a link doesn't load the page again, and Stet's page tests can't do that.
 import json
 
 from support.chromium import open_site
-from support.steps import STORY, press
+from support.steps import STORY, press, store_save
 
 SENT = "This friendship was sent to you."
 EMPTY = "0 of 12 places taken"
 
 with open_site() as sender:
-    sender.run(f"localStorage.friendship = {json.dumps(json.dumps({'scenes': STORY}))}")
+    store_save(sender, {"scenes": STORY})
     sender.reload()
     press(sender, "Copy link", then="Anyone who opens it")
     fragment = sender.run("new URL(document.querySelector('textarea').value).hash")

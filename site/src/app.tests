@@ -1,6 +1,9 @@
-import test_tabs { css, open_blank_tab, open_tab, wait }
+import test_tabs { css, open_tab, wait }
 import ./link { long_link }
-import ./page_steps { cup_game, pick, play, read_through, turn_to_choice, with_shelf }
+import ./page_steps {
+  cup_game, nameless_save, open_choices, pick, play, read_through, rename, turn_to_choice,
+  with_save, with_shelf,
+}
 
 with test_tabs
 
@@ -73,7 +76,7 @@ test "the accounts list each promise, and the chart draws it" {
 test "choices that would break a promise or strand a keepsake are barred, with the reason" {
   tab = with_shelf([12], game: cup_game)
   play(tab, ["Would you rather we had never met?"])
-  expect tab.texts(css(".choice:not([disabled]) .prompt")) == ["Take back your cup, unbroken"]
+  expect open_choices(tab) == ["Take back your cup, unbroken"]
   expect tab.texts(css(".choice[disabled] small"))
     == ["Not yet. She remembers this on your sixth night."]
       + List<Text>.filled(3, "Too few nights would be left for the keepsakes’ round trips.")
@@ -90,14 +93,12 @@ test "choices that would break a promise or strand a keepsake are barred, with t
 }
 
 test "a question that would contradict her is barred, and says so" {
-  tab = open_blank_tab()
-  names = [
+  names: List<Text> = [
     "1 arrival", "1 ask again 1", "1 give handshake", "1 confess heights", "1 parting",
     "2 arrival", "2 ask old 1", "2 give joke", "2 confess name", "2 parting",
     "3 arrival", "3 ask use 2", "3 give silence", "3 confess coat",
   ]
-  tab.store(:local, "friendship", "\{\"scenes\":[\"{names.join(`","`)}\"]}")
-  tab.visit("/")
+  tab = with_save(nameless_save(names))
   expect tab.texts(css(".choice[disabled] .wording > *")) == [
     "What’s the worst that’s still to come?",
     "That would contradict something that she has remembered.",
@@ -202,10 +203,7 @@ test "the shelf, going back and a link fit a small phone, even with the widest n
   expect 0.0 < tab.bounding_box(css(".notice")).y < 500.0
   expect not tab.overflows_horizontally(css("html"))
   tab.click("Keep it")
-  tab.click("Shelf")
-  tab.click("Rename Friendship 2")
-  tab.type("Name", "W".repeat(40))
-  tab.press("enter")
+  rename(tab, "Friendship 2", "W".repeat(40))
   expect not tab.overflows_horizontally(css("html"))
   tab.click("Back to the story")
   tab.click("Copy link")

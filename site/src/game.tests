@@ -1,6 +1,9 @@
 import json
-import test_tabs { css, open_blank_tab, open_tab, wait }
-import ./page_steps { cup_game, listed, not_saved, pick, play, turn_to_choice, with_shelf }
+import test_tabs { css, open_tab, wait }
+import ./page_steps {
+  cup_game, listed, nameless_save, not_saved, open_choices, pick, play, turn_to_choice, with_save,
+  with_shelf,
+}
 import ./sample_games { played_at_random }
 import ./shelf { Save }
 
@@ -62,19 +65,14 @@ fn names_after(steps: Int, seed: Int) -> List<Text> {
   played_at_random(seed).plan[..steps].map(scene => scene.name)
 }
 
-// A save as it was written before there were names. "Start over" used to leave one with no scenes.
-fn nameless_save(scenes: [Text]) -> Text { "\{\"scenes\":{json.encode(scenes)}}" }
-
 test "a choice adds to the saved game if that's the one on show, and otherwise shows that game" {
   set_time_limit(300s)
   shown = names_after(each(0, 2, 6, 33), 0)
   saved = names_after(each(0, 2, 6, 33, 35), each(0, 1))
-  tab = open_blank_tab()
-  tab.store(:local, "friendship", nameless_save(shown))
-  tab.visit("/")
+  tab = with_save(nameless_save(shown))
   if shown.is_empty() { tab.click("Climb the tower") }
   tab.store(:local, "friendship", nameless_save(saved), is_heard: false)
-  pick(tab, tab.texts(css(".choice:not([disabled]) .prompt"))[0])
+  pick(tab, open_choices(tab)[0])
 
   after = json.decode<Save>(tab.stored(:local, "friendship") else "").scenes
   expect after.starts_with(saved) and (after.size > saved.size) == (shown == saved)
@@ -151,7 +149,7 @@ test "any save is either carried on, or listed as unreadable and left as it is" 
     tab.click("Climb the tower")
   }
 
-  pick(tab, tab.texts(css(".choice:not([disabled]) .prompt"))[0])
+  pick(tab, open_choices(tab)[0])
 
   after = tab.stored(:local, "friendship") else ""
   expect tab.is_visible("What do you give?")

@@ -1,5 +1,6 @@
 // Steps for the page tests to use.
-import test_tabs { BrowserTab, css, open_tab }
+import json
+import test_tabs { BrowserTab, css, open_blank_tab, open_tab }
 
 // A game is its 21 choices in order, three to a night. Most tests play this one, which is also the
 // story in link.tests's links.
@@ -52,6 +53,8 @@ pub const cup_game: List<Text> = [
   "You sat with me on the worst night of my life. I owe you for that.",
 ]
 
+pub fn open_choices(tab: BrowserTab) -> List<Text> { tab.texts(css(".choice:not([disabled]) .prompt")) }
+
 pub fn pick(tab: BrowserTab, prompt: Str) { tab.click(css(".prompt", text: prompt)) }
 
 // Climbs the tower or waits ten years, unless a choice is on show already.
@@ -78,6 +81,17 @@ pub fn with_shelf(lengths: [Int], game: [Text] = long_game, browser: Str = "tab"
 
   tab
 }
+
+// A browser that has this text as the first friendship's save.
+pub fn with_save(text: Str) -> BrowserTab {
+  tab = open_blank_tab()
+  tab.store(:local, "friendship", text)
+  tab.visit("/")
+  tab
+}
+
+// A save as it was written before there were names. "Start over" used to leave one with no scenes.
+pub fn nameless_save(scenes: [Text]) -> Text { "\{\"scenes\":{json.encode(scenes)}}" }
 
 pub fn go_back(tab: BrowserTab, night: Int, prompt: Str) {
   tab.click(css("nav button", text: "{night}"))
@@ -159,7 +173,7 @@ fn copy_storage(from: BrowserTab, to: BrowserTab) {
 // Returns true if that confirmed forgetting a friendship.
 pub fn press_any(tab: BrowserTab, roll: Int) -> Bool {
   var targets = List<Text>()
-  for prompt in tab.texts(css(".choice:not([disabled]) .prompt")) {
+  for prompt in open_choices(tab) {
     targets.append(List.filled(2, css(".prompt", text: prompt)))
   }
 

@@ -8,7 +8,7 @@ import ./ledger { entries_on, promises_kept_by }
 import ./loans { aloft_after }
 import ./nights { Night, Person, Step }
 import ./offers { Offer, choose, first_meeting, offers_for }
-import ./page_steps { climb_as, pick }
+import ./page_steps { climb_as, open_choices, pick }
 import ./sample_games { played_at_random }
 import ./scene { Line, Scene }
 import ./script
@@ -30,7 +30,7 @@ test "the page shows what the rules say, in games that between them play every s
     tab = open_tab("/", browser: "game {played.size}")
     name = player_names[games % player_names.size]
     games += 1
-    play(tab, name, story)
+    play_and_read_back(tab, name, story)
     tab.reload()
     reread(tab, name, story)
     tab.close()
@@ -50,7 +50,7 @@ fn words_of(name: Str, line: Line) -> Text {
   named(name, line.words)
 }
 
-fn play(tab: BrowserTab, name: Str, story: [Scene]) {
+fn play_and_read_back(tab: BrowserTab, name: Str, story: [Scene]) {
   var friendship = first_meeting()
   climb_as(tab, name)
   for night in 1..=7 {
@@ -211,8 +211,7 @@ fn expect_sky(tab: BrowserTab, told: [Scene], reader: Person, night: Night) {
 
 fn expect_choices(tab: BrowserTab, name: Str, offers: [Offer]) {
   open = offers.filter(offer => offer.obstacle is none)
-  expect tab.texts(css(".choice:not([disabled]) .prompt"))
-    == open.map(it => named(name, it.scene.prompt))
+  expect open_choices(tab) == open.map(it => named(name, it.scene.prompt))
   for offer in open.filter(it => it.scene.crossing is not none) {
     expect tab.count(css(".choice [data-keepsake='{offer.scene.name}']")) == 1
   }

@@ -3,8 +3,8 @@ import random
 import test_tabs { BrowserTab, css, open_tab, role, wait }
 import ./link { long_link }
 import ./page_steps {
-  behind_its_back, climb_as, name_field, forget, listed, long_game, not_saved, open, pick, play,
-  press_any, with_shelf,
+  behind_its_back, climb_as, forget, listed, long_game, name_field, not_saved, open, pick, play,
+  press_any, rename, with_shelf,
 }
 
 with test_tabs
@@ -100,13 +100,7 @@ test "a tab whose friendship was forgotten goes to the shelf, and doesn't bring 
 
 test "a choice in a tab that missed a renaming keeps the new name" {
   tab = with_shelf([3])
-  behind_its_back(tab, other => {
-    other.click("Shelf")
-    other.click("Rename Friendship 1")
-    other.type("Name", "Hers")
-    other.press("enter")
-  })
-
+  behind_its_back(tab, other => rename(other, "Friendship 1", "Hers"))
   play(tab, long_game[3..7])
   tab.reload()
   expect listed(tab) == ["Hers: Night 3"]
@@ -119,9 +113,7 @@ test "a tab that missed some choices renames without undoing them, and doesn't f
   forget(tab, "Friendship 1")
   expect tab.texts(role(:alert)) == ["Another tab has just changed this, so it was left alone."]
   behind_its_back(tab, other => play(other, long_game[4..7]))
-  tab.click("Rename Friendship 1")
-  tab.type("Name", "Mine")
-  tab.press("enter")
+  rename(tab, "Friendship 1", "Mine")
   expect tab.count(role(:alert)) == 0
   tab.reload()
   expect listed(tab) == ["Mine: Night 3"]

@@ -21,6 +21,11 @@ FILL_STORAGE = """
 WARNING = "!!document.querySelector('.unsaved')"
 
 
+def store_save(page, save, number=1):
+    key = "friendship" if number == 1 else f"friendship/{number}"
+    page.run(f"localStorage[{json.dumps(key)}] = {json.dumps(json.dumps(save))}")
+
+
 def press(page, label, then=""):
     button = f"[...document.querySelectorAll('button')].find(it => (it.ariaLabel ?? it.textContent).startsWith({json.dumps(label)}))"
     page.wait_until(f"!!{button}")

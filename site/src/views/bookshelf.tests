@@ -1,5 +1,7 @@
-import test_tabs { BrowserTab, css, open_blank_tab, open_tab, role }
-import ../page_steps { forget, listed, long_game, open, pick, play, rename, with_shelf }
+import test_tabs { css, open_tab, role }
+import ../page_steps {
+  forget, listed, long_game, open, open_choices, pick, play, rename, with_save, with_shelf,
+}
 
 with test_tabs
 
@@ -38,16 +40,9 @@ test "forgetting asks first, and takes only that friendship" {
 // The page wrote this before there was a shelf, at the long game's fourth gift.
 const save_from_before_the_shelf = `{"scenes":["1 arrival","1 ask again 1","scarf up","1 confess heights","1 parting","2 arrival","2 ask quarrel 1","2 give joke","2 confess smile","2 parting","3 arrival","3 ask use 1","3 give silence","3 confess blame","3 parting","4 arrival","4 ask begin 1"]}`
 
-fn with_save(text: Str) -> BrowserTab {
-  tab = open_blank_tab()
-  tab.store(:local, "friendship", text)
-  tab.visit("/")
-  tab
-}
-
 test "a save from before the shelf is Friendship 1, line for line" {
   (tab, played) = (with_save(save_from_before_the_shelf), with_shelf([10], browser: "another"))
-  expect tab.texts(css(".choice:not([disabled]) .prompt")) == ["Give her this dance"]
+  expect open_choices(tab) == ["Give her this dance"]
   expect listed(tab) == ["Friendship 1: Night 4"]
   for night in ["4: your fourth", "3: your third", "2: your second", "1: your first"] {
     for it in [tab, played] { it.click("{night} night") }

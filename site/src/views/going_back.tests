@@ -1,14 +1,12 @@
 import test_tabs { BrowserTab, css, open_tab, role }
 import ../page_steps {
-  behind_its_back, forget, go_back, listed, long_game, open, pick, play, read_through,
+  behind_its_back, forget, go_back, listed, long_game, open, open_choices, pick, play, read_through,
   turn_to_choice, with_shelf,
 }
 
 with test_tabs
 
 fn owed(tab: BrowserTab) -> List<Text> { tab.texts(css(".debts.by-you li span")) }
-
-fn open_choices(tab: BrowserTab) -> List<Text> { tab.texts(css(".choice:not([disabled]) .prompt")) }
 
 fn tried(tab: BrowserTab) -> List<Text> { tab.texts(css(".choice:has(.tried) .prompt")) }
 
