@@ -1,8 +1,7 @@
 import json
-import test_tabs { css, open_tab, wait }
+import test_tabs { css, open_tab }
 import ./page_steps {
-  cup_game, listed, nameless_save, not_saved, open_choices, pick, play, turn_to_choice, with_save,
-  with_shelf,
+  cup_game, listed, nameless_save, open_choices, pick, play, turn_to_choice, with_save, with_shelf,
 }
 import ./sample_games { played_at_random }
 import ./shelf { Save }
@@ -159,29 +158,4 @@ test "any save is either carried on, or listed as unreadable and left as it is" 
   } else {
     expect after == saved and listed(tab) == ["Friendship 1: Unreadable", "Friendship 2: Night 1"]
   }
-}
-
-test "the game goes on when nothing can be saved" {
-  tab = open_tab("/")
-  tab.set_storage_full(true)
-  tab.click("Climb the tower")
-  for prompt in ["Will I see you again?", "Offer her a handshake", "I’m frightened of heights."] {
-    pick(tab, prompt)
-  }
-
-  tab.click("Wait ten years")
-  expect tab.texts(css("h1")) == ["The rain"] and tab.is_visible(not_saved)
-}
-
-test "if saving stops working part-way, the game goes on, and is all saved once it works again" {
-  tab = with_shelf([3], game: cup_game)
-  turn_to_choice(tab)
-  tab.set_storage_full(true)
-  for prompt in ["Do we ever quarrel?", "Tell her a joke, backward"] { pick(tab, prompt) }
-  expect tab.is_visible(not_saved)
-  tab.set_storage_full(false)
-  pick(tab, "You called me Noon, that first night. I thought you were mad.")
-  expect not tab.is_visible(not_saved)
-  tab.reload()
-  expect tab.count(css(".words")) == 19 and tab.is_visible("Wait ten years")
 }

@@ -53,7 +53,9 @@ pub const cup_game: List<Text> = [
   "You sat with me on the worst night of my life. I owe you for that.",
 ]
 
-pub fn open_choices(tab: BrowserTab) -> List<Text> { tab.texts(css(".choice:not([disabled]) .prompt")) }
+pub fn open_choices(tab: BrowserTab) -> List<Text> {
+  tab.texts(css(".choice:not([disabled]) .prompt"))
+}
 
 pub fn pick(tab: BrowserTab, prompt: Str) { tab.click(css(".prompt", text: prompt)) }
 
@@ -173,9 +175,7 @@ fn copy_storage(from: BrowserTab, to: BrowserTab) {
 // Returns true if that confirmed forgetting a friendship.
 pub fn press_any(tab: BrowserTab, roll: Int) -> Bool {
   var targets = List<Text>()
-  for prompt in open_choices(tab) {
-    targets.append(List.filled(2, css(".prompt", text: prompt)))
-  }
+  for prompt in open_choices(tab) { targets.append(List.filled(2, css(".prompt", text: prompt))) }
 
   for label in tab.texts(css(".bar > button, .notice button, .onward")) { targets.push(label) }
   for name in tab.texts(css(".friendship h2")) {

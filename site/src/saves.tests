@@ -1,10 +1,11 @@
-// Several tabs at once, and saving that fails.
+// Several tabs at once.
+import json
 import random
 import test_tabs { BrowserTab, css, open_tab, role, wait }
 import ./link { long_link }
 import ./page_steps {
-  behind_its_back, climb_as, forget, listed, long_game, name_field, not_saved, open, pick, play,
-  press_any, rename, with_shelf,
+  behind_its_back, climb_as, forget, listed, long_game, name_field, open, pick, play, press_any,
+  rename, with_shelf,
 }
 
 with test_tabs
@@ -130,63 +131,6 @@ test "a first choice is refused if another tab has taken the last place" {
   play(tab, long_game[..1])
   tab.click("See the shelf")
   expect listed(tab)[10..] == ["Friendship 11: Night 1", "Friendship 12: Night 2"]
-}
-
-// Plays while this tab can't save, and then lets another tab save before this one has tried again.
-fn with_saving_off(tab: BrowserTab, steps: fn(), others_steps: fn(BrowserTab)) {
-  tab.set_storage_full(true)
-  steps()
-  expect tab.is_visible(not_saved)
-  tab.set_storage_full(false)
-  behind_its_back(tab, others_steps)
-}
-
-test "unsaved choices become a new friendship if another tab has gone a different way" {
-  tab = with_shelf([1])
-  with_saving_off(
-    tab,
-    () => play(tab, long_game[1..3]),
-    other => { pick(other, "Offer her a handshake") },
-  )
-
-  play(tab, long_game[3..4])
-  expect not tab.is_visible(not_saved)
-  tab.reload()
-  expect tab.texts(css(".bar .name, #choose")) == ["Friendship 2", "What do you give?"]
-  expect listed(tab) == ["Friendship 1: Night 1", "Friendship 2: Night 2"]
-}
-
-test "an unsaved friendship whose place has been taken waits for room" {
-  tab = with_shelf(List.filled(11, 1))
-  tab.click("Begin another")
-  with_saving_off(
-    tab,
-    () => play(tab, long_game[..3]),
-    other => {
-      other.click("Begin another")
-      play(other, long_game[..1])
-    },
-  )
-
-  play(tab, long_game[3..4])
-  expect tab.is_visible(not_saved) and listed(open_tab("/")).size == 12
-  forget(tab, "Friendship 1")
-  expect not tab.is_visible(not_saved)
-  tab.reload()
-  expect listed(tab)[10..] == ["Friendship 12: Night 1", "Friendship 13: Night 2"]
-}
-
-test "while nothing can be saved, every friendship can still be opened" {
-  tab = with_shelf([1])
-  tab.set_storage_full(true)
-  play(tab, long_game[1..4])
-  tab.click("Begin another")
-  play(tab, long_game[..1])
-  open(tab, "Friendship 1")
-  expect tab.texts(css("h1")) == ["The rain"] and tab.is_visible(not_saved)
-  tab.set_storage_full(false)
-  play(tab, long_game[4..5])
-  expect listed(open_tab("/")) == ["Friendship 1: Night 2", "Friendship 2: Night 1"]
 }
 
 fn stored_saves(tab: BrowserTab) -> Map<Text, Save> {

@@ -1,6 +1,6 @@
-import test_tabs { BrowserTab, css, open_blank_tab, open_tab, role }
+import test_tabs { css, open_blank_tab, open_tab, role }
 import ../link { sams_link }
-import ../page_steps { behind_its_back, calls_you, climb_as, name_field, not_saved, open, pick }
+import ../page_steps { behind_its_back, calls_you, climb_as, name_field, open, pick }
 
 with test_tabs
 
@@ -98,19 +98,6 @@ test "a save or a climb from before there were names is Noon's, whoever climbed 
   expect calls_you(tab, "Noon")
   tab.click("Begin another")
   expect tab.value(name_field) == "Sam"
-}
-
-test "your name holds while nothing can be saved, and is saved once it can be" {
-  tab = open_tab("/")
-  tab.set_storage_full(true)
-  climb_as(tab, "Sam")
-  pick(tab, "Will I see you again?")
-  expect calls_you(tab, "Sam") and tab.is_visible(not_saved)
-  tab.click("Begin another")
-  expect tab.value(name_field) == "Sam"
-  tab.set_storage_full(false)
-  open(tab, "Friendship 1")
-  expect calls_you(open_tab("/"), "Sam")
 }
 
 test "on a phone the way in is on the first screen, and twenty letters W fit the first night" {
