@@ -34,3 +34,8 @@ pub fn played_at_random(seed: Int) -> Friendship {
 pub fn open_scenes(friendship: Friendship) -> List<Scene> {
   offers_for(friendship).filter(offer => offer.obstacle is none).map(offer => offer.scene)
 }
+
+// The names that are saved once this many steps of a random game have been played.
+pub fn names_after(steps: Int, seed: Int) -> List<Text> {
+  played_at_random(seed).plan[..steps].map(scene => scene.name)
+}

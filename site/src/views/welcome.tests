@@ -1,6 +1,6 @@
 import test_tabs { css, open_blank_tab, open_tab, role }
 import ../link { sams_link }
-import ../page_steps { behind_its_back, calls_you, climb_as, name_field, open, pick }
+import ../page_steps { calls_you, climb_as, name_field, pick }
 
 with test_tabs
 
@@ -46,30 +46,6 @@ test "a longer name is refused beside the field, which keeps what was typed" {
   expect tab.count(role(:alert)) == 0
   tab.press("enter")
   expect calls_you(tab, "W".repeat(20))
-}
-
-test "two tabs that climb at once keep their own names, and the later starts the next welcome" {
-  (first, second) = (open_tab("/"), open_tab("/"))
-  second.type(name_field, "Anna")
-  climb_as(first, "Sam")
-  second.click("Climb the tower")
-  expect open_tab("/").value(name_field) == "Anna"
-  first.reload()
-  for tab in [second, first] { pick(tab, "Will I see you again?") }
-  expect calls_you(first, "Sam") and calls_you(second, "Anna")
-  open(first, "Friendship 1")
-  open(second, "Friendship 2")
-  expect calls_you(first, "Anna") and calls_you(second, "Sam")
-  second.click("Begin another")
-  expect second.value(name_field) == "Anna"
-}
-
-test "the welcome starts with the last name even in a tab that didn't hear of it" {
-  tab = open_tab("/")
-  climb_as(tab, "Sam")
-  behind_its_back(tab, other => climb_as(other, "Anna"))
-  tab.click("Begin another")
-  expect tab.value(name_field) == "Anna"
 }
 
 test "a link's name and yours leave each other alone" {

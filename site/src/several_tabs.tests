@@ -1,12 +1,15 @@
-// Several tabs at once.
+// Several tabs at once: what each one opens, how they stay in step, and one that has fallen behind.
 import json
 import random
 import test_tabs { BrowserTab, css, open_tab, role, wait }
 import ./link { long_link }
 import ./page_steps {
-  behind_its_back, climb_as, forget, listed, long_game, name_field, open, pick, play, press_any,
-  rename, with_shelf,
+  behind_its_back, calls_you, climb_as, cup_game, forget, listed, long_game, name_field,
+  nameless_save, open, open_choices, pick, play, press_any, rename, turn_to_choice, with_save,
+  with_shelf,
 }
+import ./sample_games { names_after }
+import ./shelf { Save }
 
 with test_tabs
 
@@ -25,6 +28,28 @@ test "each tab keeps its own friendship and place, and a new one opens the last 
   third = open_tab("/")
   expect third.texts(css(".bar .name")) == ["Friendship 1"]
   expect third.is_visible("What do you confess?")
+}
+
+test "two tabs take turns at one friendship" {
+  first = with_shelf([3], game: cup_game)
+  turn_to_choice(first)
+  second = open_tab("/")
+  pick(second, "Do we ever quarrel?")
+  pick(first, "Tell her a joke, backward")
+  expect second.is_visible("What do you confess?")
+  expect second.texts(css(".words")) == first.texts(css(".words"))
+}
+
+test "a tab that's in her order stays there when another begins another" {
+  first = with_shelf([21], game: cup_game)
+  first.click("Her order")
+  screen = first.screen()
+  second = open_tab("/")
+  second.click("Begin another")
+  second.click("Climb the tower")
+  pick(second, "Will I see you again?")
+  first.reload()
+  expect first.screen() == screen
 }
 
 test "a tab that has only shown the welcome is still new, but one that has climbed keeps its place" {
@@ -49,6 +74,30 @@ test "a new tab shows the welcome if the shelf has been emptied, and the numberi
   expect second.value(name_field) == "Sam"
   play(second, long_game[..1])
   expect listed(second) == ["Friendship 2: Night 1"]
+}
+
+test "two tabs that climb at once keep their own names, and the later starts the next welcome" {
+  (first, second) = (open_tab("/"), open_tab("/"))
+  second.type(name_field, "Anna")
+  climb_as(first, "Sam")
+  second.click("Climb the tower")
+  expect open_tab("/").value(name_field) == "Anna"
+  first.reload()
+  for tab in [second, first] { pick(tab, "Will I see you again?") }
+  expect calls_you(first, "Sam") and calls_you(second, "Anna")
+  open(first, "Friendship 1")
+  open(second, "Friendship 2")
+  expect calls_you(first, "Anna") and calls_you(second, "Sam")
+  second.click("Begin another")
+  expect second.value(name_field) == "Anna"
+}
+
+test "the welcome starts with the last name even in a tab that didn't hear of it" {
+  tab = open_tab("/")
+  climb_as(tab, "Sam")
+  behind_its_back(tab, other => climb_as(other, "Anna"))
+  tab.click("Begin another")
+  expect tab.value(name_field) == "Anna"
 }
 
 test "a tab hears of another's climb without a press" {
@@ -81,6 +130,37 @@ test "tabs that don't hear each other choose by turns in two friendships, and lo
     open(tab, name)
     expect tab.texts(css("h1, #choose")) == ["The rain", "What do you give?"]
   }
+}
+
+test "a tab that slept through the rest of the game doesn't save over it" {
+  finished = with_shelf([21], game: cup_game).stored(:local, "friendship")
+  tab = open_tab("/", browser: "another")
+  tab.click("Climb the tower")
+  pick(tab, "Are we friends, where you come from?")
+  tab.hide()
+  tab.store(:local, "friendship", finished, is_heard: false)
+  tab.show()
+  pick(tab, "Offer her a handshake")
+  expect tab.stored(:local, "friendship") == finished and tab.is_visible("Her order")
+}
+
+test "a choice adds to the saved game if that's the one on show, and otherwise shows that game" {
+  set_time_limit(300s)
+  shown = names_after(each(0, 2, 6, 33), 0)
+  saved = names_after(each(0, 2, 6, 33, 35), each(0, 1))
+  tab = with_save(nameless_save(shown))
+  if shown.is_empty() { tab.click("Climb the tower") }
+  tab.store(:local, "friendship", nameless_save(saved), is_heard: false)
+  pick(tab, open_choices(tab)[0])
+
+  after = json.decode<Save>(tab.stored(:local, "friendship") else "").scenes
+  expect after.starts_with(saved) and (after.size > saved.size) == (shown == saved)
+
+  // A tab that had no friendship begins its own, beside any that has been saved meanwhile.
+  expect (tab.stored(:local, "friendship/2") is not none) == (shown.is_empty() and shown != saved)
+  screen = tab.screen()
+  tab.reload()
+  expect tab.screen() == screen
 }
 
 test "a tab whose friendship was forgotten goes to the shelf, and doesn't bring it back" {
