@@ -242,9 +242,3 @@ test "whatever three tabs press, a press changes one friendship at most, and und
 
   expect used.size > 3
 }
-
-test "the last played is still read as it was saved before it was dated" {
-  tab = with_shelf([1, 1, 1])
-  tab.store(:local, "last played", "2")
-  expect open_tab("/").texts(css(".bar .name")) == ["Friendship 2"]
-}

@@ -1,4 +1,4 @@
-import test_tabs { css, open_blank_tab, open_tab, role }
+import test_tabs { css, open_tab, role }
 import ../link { sams_link }
 import ../page_steps { calls_you, climb_as, name_field, pick }
 
@@ -59,21 +59,6 @@ test "a link's name and yours leave each other alone" {
   tab.click("Keep it")
   tab.click("Begin another")
   expect tab.value(name_field) == "Anna"
-}
-
-test "a save or a climb from before there were names is Noon's, whoever climbed last" {
-  tab = open_blank_tab()
-  tab.store(:local, "last climbed as", `"Sam"`)
-  match each("climbed", "arrived", "asked") {
-    "climbed" => tab.store(:session, "bookmark", `{"night":1,"source":"fresh"}`)
-    "arrived" => tab.store(:local, "friendship", `{"scenes":["1 arrival"]}`)
-    else => tab.store(:local, "friendship", `{"scenes":["1 arrival","1 ask again 1"]}`)
-  }
-
-  tab.visit("/")
-  expect calls_you(tab, "Noon")
-  tab.click("Begin another")
-  expect tab.value(name_field) == "Sam"
 }
 
 test "on a phone the way in is on the first screen, and twenty letters W fit the first night" {

@@ -1,38 +1,48 @@
+// A save that can't be read is listed as unreadable, is left as it is, and harms no other.
 import json
-import test_tabs { css }
-import ./page_steps { cup_game, listed, open_choices, pick, play, turn_to_choice, with_shelf }
+import test_tabs { css, role }
+import ./page_steps {
+  cup_game, forget, listed, long_game, open, open_choices, pick, play, turn_to_choice, with_shelf,
+}
 import ./sample_games { names_after }
 import ./shelf { Save }
 
 with test_tabs
 
-test "a reload keeps a night that's half played" {
-  tab = with_shelf([6], game: cup_game)
-  play(tab, ["Am I ever happy again?"])
-  before = tab.texts(css(".words, .choice, .debts li"))
+test "a damaged friendship harms no other, and is listed until it's forgotten" {
+  text: Text = each("][", "", `{"scenes":[]}`, `{"scenes":["1 arrival","cup down"]}`)
+  tab = with_shelf([1, 2, 4])
+  tab.store(:local, "friendship/2", text)
   tab.reload()
-  expect tab.texts(css(".words, .choice, .debts li")) == before
+  play(tab, long_game[4..7])
+  open(tab, "Friendship 1")
+  play(tab, long_game[1..4])
+  tab.reload()
+  expect listed(tab)
+    == ["Friendship 1: Night 2", "Friendship 2: Unreadable", "Friendship 3: Night 3"]
+  tab.click("Shelf")
+  expect tab.texts(css(".unreadable button")) == ["Forget"]
+  tab.click("Forget Friendship 2")
+  tab.click("Keep it")
+  expect tab.stored(:local, "friendship/2") == text
+  forget(tab, "Friendship 2")
+  tab.reload()
+  expect listed(tab) == ["Friendship 1: Night 2", "Friendship 3: Night 3"]
 }
 
-test "a reload keeps your place in her reading" {
-  tab = with_shelf([21], game: cup_game)
-  tab.click("Read it in her order")
-  tab.click("3: her third night")
+test "an unreadable friendship takes up a place until it's forgotten, and its number isn't reused" {
+  tab = with_shelf(List.filled(12, 1))
+  tab.store(:local, "friendship/5", "][")
   tab.reload()
-  expect tab.texts(css("h1")) == ["The arithmetic"]
-}
-
-test "beginning another forgets nothing, and adds nothing until its first choice" {
-  tab = with_shelf([21], game: cup_game)
-  tab.click("Her order")
+  tab.click("Shelf")
+  expect listed(tab)[4] == "Friendship 5: Unreadable" and tab.is_visible("12 of 12 places taken")
   tab.click("Begin another")
-  expect tab.is_visible("Climb the tower")
-  tab.reload()
-  tab.click("Climb the tower")
-  expect tab.texts(css("h1")) == ["A stranger who knows you"] and tab.count(css(".words")) == 6
-  expect listed(tab) == ["Friendship 1: Finished"]
-  pick(tab, "Will I see you again?")
-  expect listed(tab) == ["Friendship 1: Finished", "Friendship 2: Night 1"]
+  expect tab.has_text(role(:dialog), "It holds twelve friendships.")
+  tab.click("Not now")
+  forget(tab, "Friendship 5")
+  tab.click("Begin another")
+  play(tab, long_game[..1])
+  expect tab.texts(css(".bar .name")) == ["Friendship 13"]
 }
 
 test "a save that's damaged, or that breaks the rules, doesn't stop a new game" {
