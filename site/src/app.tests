@@ -1,11 +1,26 @@
 import test_tabs { css, open_tab, wait }
 import ./link { long_link }
 import ./page_steps {
-  cup_game, nameless_save, open_choices, pick, play, read_through, rename, turn_to_choice,
-  with_save, with_shelf,
+  calls_you, cup_game, nameless_save, open_choices, pick, play, read_through, rename,
+  turn_to_choice, with_save, with_shelf,
 }
 
 with test_tabs
+
+test "the example in README.md goes just as shown" {
+  tab = open_tab("/")
+  tab.type("What do you call yourself?", "Sam")
+  tab.click("Climb the tower")
+  expect calls_you(tab, "Sam")
+  pick(tab, "Will I see you again?")
+  expect tab.is_visible("On your fourth night, you danced with me.")
+  expect tab.texts(css(".tag")) == ["You must, on your fourth night: Dance with her"]
+  pick(tab, "Lend her your red scarf")
+  expect tab.is_visible("On the moon, and owed back: the scarf.")
+  pick(tab, "I’m frightened of heights.")
+  tab.click("Wait ten years")
+  expect tab.texts(css("h1")) == ["The rain"]
+}
 
 test "a night is a question, a gift and a confession" {
   tab = open_tab("/")
